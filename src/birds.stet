@@ -1,0 +1,55 @@
+// The birds and the trees: every number that's printed on a card.
+
+pub table Tree | title: Str {
+  oak          | "the Old Oak"
+  ash          | "the ash"
+  elm          | "the elm"
+  fir          | "the fir"
+}
+
+// A species nests behind an entrance from `narrowest` to `widest` cm, and each summer it adds
+// `widens` cm. It stays in the stand for `springs` springs, and the deck has `cards` of it.
+pub table Species | narrowest: Size | widest: Size | widens: Size | springs: Size | cards: Size {
+  wren            | 2               | 4            | 0            | 2             | 18
+  woodpecker      | 3               | 6            | 1            | 3             | 18
+  starling        | 4               | 7            | 2            | 3             | 15
+  owl             | 7               | 12           | 0            | 4             | 9
+}
+
+pub type Brood = Int where 1 <= it <= 9
+
+// The fledglings that a bird raises in one summer.
+pub table brood(species: Species, tree: Tree) -> Brood {
+  :wren       | :oak => 5
+  :wren       | :ash => 3
+  :wren       | :elm => 4
+  :wren       | :fir => 6
+  :woodpecker | _    => 2
+  :starling   | :oak => 4
+  :starling   | :ash => 5
+  :starling   | :elm => 3
+  :starling   | :fir => 2
+  :owl        | :oak => 5
+  :owl        | :ash => 2
+  :owl        | :elm => 4
+  :owl        | :fir => 3
+}
+
+// A woodpecker drills a hole of this width when it arrives, and does better there than elsewhere.
+pub const drilled_width = 3
+pub const own_hole_brood: Brood = 4
+
+// No two cards have the same strength, so players name a bird by it.
+pub data Bird { species: Species, strength: Int }
+
+pub fn Bird.drills(self) -> Bool { @species is :woodpecker }
+
+// Returns every card, from the weakest to the strongest.
+pub fn deck() -> List<Bird> {
+  var cards = List<Bird>()
+  for species in Species.all {
+    for _ in 0..species.cards { cards.push(Bird { species, strength: cards.size + 1 }) }
+  }
+
+  cards
+}
