@@ -11,7 +11,7 @@ pub type HoleId = Size
 pub type Seat = Size
 
 // A bird that lives in the stand. It's waiting for a hole if it has no home.
-pub data Resident { bird: Bird, owner: Seat, springs_left: Int, home: HoleId? = none }
+pub data Resident { bird: Bird, owner: Seat, last_spring: Int, home: HoleId? = none }
 
 pub fn Hole.fits(self, bird: Bird) -> Bool {
   bird.species.narrowest <= @width <= bird.species.widest
@@ -104,7 +104,7 @@ pub spec fn are_same_birds(before: [Resident], after: [Resident]) -> Bool {
   after.size == before.size and every i in 0..before.size {
     after[i].bird == before[i].bird
       and after[i].owner == before[i].owner
-      and after[i].springs_left == before[i].springs_left
+      and after[i].last_spring == before[i].last_spring
   }
 }
 

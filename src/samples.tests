@@ -13,7 +13,7 @@ pub fn hole(tree: Tree, width: Size) -> Hole { Hole { tree, width } }
 pub fn holes_at(sites: [Site]) -> List<Hole> { sites.map(site => hole(site.tree, site.width)) }
 
 pub fn resident(strength: Int, home: HoleId? = none) -> Resident {
-  Resident { bird: card(strength), owner: 0, springs_left: 1, home }
+  Resident { bird: card(strength), owner: 0, last_spring: 1, home }
 }
 
 // Returns each card once, in the order given.
