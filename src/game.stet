@@ -1,0 +1,162 @@
+// The draft, the springs and the score.
+import random
+import ./birds { Bird, Tree }
+import ./chain { Move }
+import ./nesting { Hole, Seat }
+import ./stand { Stand }
+
+pub const springs = 6
+
+// Each player drafts two birds a spring. Even the last pick has this many others to turn down.
+const spare_birds = 2
+
+// The deck has just enough cards for four.
+pub type PlayerCount = Int where 2 <= it <= 4
+
+// The holes that a game starts with, two for each player and two more. The first is in the Old Oak.
+const starting_widths = [8, 3, 5, 4, 2, 6, 3, 7, 4, 2]
+
+// A bird from the flock, and the tree that it drills if it's a woodpecker.
+pub data Pick { strength: Int, tree: Tree? = none }
+
+pub type Refusal = not_in_flock(Int) | needs_tree(Bird) | cannot_drill(Bird)
+pub type Phase = draft(Seat) | summer | over
+
+pub type Game {
+  pub readonly stand: Stand,
+  pub readonly scores: List<Size>,
+  pub readonly flock: List<Bird>,    // the birds that can still be drafted this spring
+  pub readonly turns: List<Seat>,    // who is still to pick this spring, in order
+  pub readonly undealt: List<Bird>,  // in order of strength, so it gives nothing away
+  pub readonly is_over: Bool,
+  rng: random.Rng,
+}
+  claim every method { stand.only_widened((old self).stand.holes, @stand.holes) }
+  claim every method except [end_spring] { @scores == (old self).scores }
+
+pub fn Game.new(players: PlayerCount, seed: u64) -> Game {
+  claim result.scores.size == players and every score in result.scores { score == 0 }
+
+  var rng = random.new(seed)
+  var game = Game {
+    stand: Stand.new(starting_holes(players, edit rng)),
+    scores: List.filled(players, 0),
+    flock: [],
+    turns: [],
+    undealt: birds.deck(),
+    is_over: false,
+    rng,
+  }
+
+  game.deal()
+  game
+}
+
+fn starting_holes(players: PlayerCount, edit rng: random.Rng) -> List<Hole> {
+  var holes: List<Hole> = [Hole { tree: :oak, width: starting_widths[0] }], trees = List<Tree>()
+  for width in starting_widths[1..2 * players + 2] {
+    // Every tree gets a hole before any gets another.
+    if trees.is_empty() { trees = rng.sample(Tree.all, Tree.all.size) }
+    holes.push(Hole { tree: trees.remove(0), width })
+  }
+
+  holes
+}
+
+// Turns up a flock. Whoever trails picks first and last, and ties are drawn by lot.
+fn Game.deal(edit self) {
+  claim @stand == old @stand and @is_over == old @is_over
+
+  var order: List<Seat> = List.filled_by(@scores.size, seat => seat)
+  @rng.shuffle(edit order)
+  order.sort_by(seat => @scores[seat])
+  @turns = order + order.reversed()
+  @flock = @rng.sample(@undealt, @turns.size + spare_birds).sorted_by(bird => -bird.strength)
+  @undealt.retain(bird => not @flock.has(bird))
+}
+
+pub fn Game.phase(self) -> Phase {
+  if @is_over { return :over }
+  if @turns.first() is some(seat) { :draft(seat) } else { :summer }
+}
+
+// Returns the bird that's picked, or fails with what's wrong with the pick.
+pub fn Pick.bird_in(self, flock: [Bird]) -> Bird {
+  bird = flock.first_where(offered => offered.strength == @strength)
+    else fail Refusal.not_in_flock(@strength)
+  if bird.drills() and @tree is none { fail Refusal.needs_tree(bird) }
+  if not bird.drills() and @tree is not none { fail Refusal.cannot_drill(bird) }
+  bird
+}
+
+pub fn legal_picks(flock: [Bird]) -> List<Pick> {
+  var picks = List<Pick>()
+  for bird in flock {
+    if bird.drills() {
+      for tree in Tree.all { picks.push(Pick { strength: bird.strength, tree }) }
+    } else {
+      picks.push(Pick { strength: bird.strength })
+    }
+  }
+
+  picks
+}
+
+// The player whose turn it is drafts a bird, which settles at once.
+pub fn Game.draft(edit self, pick: Pick) -> List<Move> {
+  require not @turns.is_empty()
+  claim if fails { identical(self, old self) }
+  claim if succeeds { @turns == (old @turns)[1..] }
+
+  bird = pick.bird_in(@flock)
+  @flock.retain(other => other != bird)
+
+  // allow(slow-guard): The stand never has more than a few dozen birds to check.
+  @stand.admit(bird, @turns.remove(0), pick.tree)
+}
+
+// Scores the summer's fledglings, and then either ends the game or begins the next spring. Returns
+// the moves that the new spring begins with.
+pub fn Game.end_spring(edit self) -> List<Move> {
+  require @phase() is :summer
+  claim @is_over == (old @stand.spring >= springs)
+  claim @scores.size == old @scores.size
+  claim every seat in 0..@scores.size {
+    @scores[seat] == (old @scores)[seat] + raised_by(old @stand, seat)
+  }
+
+  for seat, edit score in @scores { score += @stand.fledglings(seat) }
+  if @stand.spring >= springs {
+    @is_over = true
+    return []
+  }
+
+  moves = @stand.pass_year()
+  @deal()
+  moves
+}
+
+spec fn raised_by(trees: Stand, seat: Int) -> Int {
+  trees.residents.sum(resident => {
+    if resident.owner == seat and resident.home is some(id) and id < trees.holes.size {
+      trees.holes[id].brood(resident.bird)
+    } else {
+      0
+    }
+  })
+}
+
+pub fn Game.leaders(self) -> List<Seat> {
+  claim every seat in result { seat < @scores.size }
+  claim every seat in 0..@scores.size {
+    result.has(seat) == every score in @scores { score <= @scores[seat] }
+  }
+
+  most = @scores.max() else return []
+  var seats = List<Seat>()
+  for seat, score in @scores {
+    if score == most { seats.push(seat) }
+  }
+
+  seats
+}
