@@ -7,7 +7,10 @@ import ./stand { Stand }
 
 pub const springs = 6
 
-// Each player drafts two birds a spring. Even the last pick has this many others to turn down.
+// The draft goes down the table and back, so each player picks twice a spring.
+pub const picks_each = 2
+
+// Even the last pick has this many other birds to turn down.
 const spare_birds = 2
 
 // The deck has just enough cards for four.

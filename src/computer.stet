@@ -1,0 +1,89 @@
+// The computer player. It tries each pick, and runs the stand forward to the end of the game, so a
+// bird is worth whatever the holes will have become in each spring that it's there.
+import random
+import ./birds { Bird, Tree }
+import ./game { Game, Pick }
+import ./nesting { Seat }
+import ./stand { Stand }
+
+// How many possible futures each pick is tried in.
+const future_count = 16
+
+// What every player can see. The computer plans from this alone, so it can't know the next flock.
+pub data Outlook {
+  stand: Stand,
+  flock: List<Bird>,
+  undealt: List<Bird>,
+  seat: Seat,
+  players: Size,
+  later_picks: Size,  // how many birds will be drafted after this one, this spring
+}
+
+pub fn Outlook.of(current: Game) -> Outlook {
+  require not current.turns.is_empty()
+
+  Outlook {
+    stand: current.stand,
+    flock: current.flock,
+    undealt: current.undealt,
+    seat: current.turns[0],
+    players: current.scores.size,
+    later_picks: current.turns.size - 1,
+  }
+}
+
+data Arrival { bird: Bird, drill_in: Tree? }
+
+// A guess at the order in which birds will be drafted: from this flock, and then from the deck.
+data Future { this_spring: List<Arrival>, later: List<Arrival> }
+
+fn shuffled_arrivals(cards: [Bird], edit rng: random.Rng) -> List<Arrival> {
+  var arrivals = List<Arrival>()
+  for bird in rng.sample(cards, cards.size) {
+    arrivals.push(Arrival {
+      bird,
+      drill_in: if bird.drills() { rng.choice(Tree.all) } else { none },
+    })
+  }
+
+  arrivals
+}
+
+// The same position always gives the same futures, so asking for a hint changes nothing.
+fn Outlook.futures(self) -> List<Future> {
+  var rng = random.stream(@stand.spring, @later_picks), futures = List<Future>()
+  for _ in 0..future_count {
+    this_spring = shuffled_arrivals(@flock, edit rng)
+    futures.push(Future { this_spring, later: shuffled_arrivals(@undealt, edit rng) })
+  }
+
+  futures
+}
+
+// Returns how far the pick puts this player ahead of the others, in all the springs that are left.
+fn Outlook.lead_after(self, pick: Pick, future: Future) -> Int {
+  // Guessed birds drill, widen and evict, but they belong to an empty seat and score for nobody.
+  nobody = @players
+  bird = pick.bird_in(@flock) catch _ { panic("only legal picks are tried") }
+  var trees = copy @stand, lead = 0, dealt = 0
+  var arrivals = future.this_spring.filter(arrival => arrival.bird != bird)
+  arrivals.truncate(@later_picks)
+  _ = trees.admit(bird, @seat, pick.tree)
+  loop {
+    for arrival in arrivals { _ = trees.admit(arrival.bird, nobody, arrival.drill_in) }
+    for seat in 0..@players {
+      lead += trees.fledglings(seat) * if seat == @seat { @players - 1 } else { -1 }
+    }
+
+    if trees.spring >= game.springs { return lead }
+    _ = trees.pass_year()
+    arrivals = copy future.later[dealt..].first_items(game.picks_each * @players)
+    dealt += arrivals.size
+  }
+}
+
+pub fn Outlook.best_pick(self) -> Pick uses nothing {
+  futures = @futures()
+  game.legal_picks(@flock).max_by(pick => futures.sum(future => @lead_after(pick, future)))
+    else panic("a flock always has birds to spare")
+}

@@ -1,0 +1,77 @@
+import ./nesting { Hole }
+import ./samples { card, hole }
+
+// Seat 0 has the last pick of a spring in a game for two, and no more birds will come.
+fn last_pick(take trees: Stand, flock: [Int]) -> Pick {
+  Outlook {
+    stand: trees,
+    flock: flock.map(card),
+    undealt: [],
+    seat: 0,
+    players: 2,
+    later_picks: 0,
+  }.best_pick()
+}
+
+fn stand_in(spring: Int, take holes: List<Hole>) -> Stand {
+  var trees = Stand.new(holes)
+  for _ in 1..spring { _ = trees.pass_year() }
+  trees
+}
+
+test "it drafts an owl with nowhere to go, if a starling is about to widen a hole for it" {
+  var trees = stand_in(1, [hole(:oak, 6), hole(:ash, 2)])
+  expect last_pick(trees, [55, 5]).strength == 5
+  _ = trees.admit(card(40), 1)
+  expect last_pick(trees, [55, 5]).strength == 55
+}
+
+test "in the last spring, what a hole will become is worth nothing" {
+  var trees = stand_in(6, [hole(:oak, 6), hole(:ash, 2)])
+  _ = trees.admit(card(40), 1)
+  expect last_pick(trees, [55, 5]).strength == 5
+}
+
+test "it drills where its waiting starling will do best, once the hole is wide enough" {
+  var trees = stand_in(1, [])
+  _ = trees.admit(card(40), 0)
+  expect last_pick(trees, [20]) == Pick { strength: 20, tree: :ash }
+}
+
+test "it would rather evict a rival's bird than its own" {
+  for owner in 0..2 {
+    var trees = stand_in(6, [hole(:fir, 2), hole(:ash, 7)])
+    _ = trees.admit(card(1), owner)
+    _ = trees.admit(card(37), 1 - owner)
+    expect last_pick(trees, [40, 5]).strength == if owner == 0 { 40 } else { 5 }
+  }
+}
+
+// The pick that does the most for this summer's lead, in a game for two.
+fn shortsighted_pick(current: Game, seat: Seat) -> Pick {
+  game.legal_picks(current.flock).max_by(pick => {
+    var tried = copy current
+    _ = tried.draft(pick)
+    tried.stand.fledglings(seat) - tried.stand.fledglings(1 - seat)
+  }) else panic("the flock is empty")
+}
+
+test "it usually beats a player who only thinks of this summer" {
+  set_time_limit(120s)
+  var wins = 0
+  for seed in 0..40 {
+    var current = Game.new(2, u64(seed))
+    loop {
+      _ = match current.phase() {
+        :draft(0) => current.draft(Outlook.of(current).best_pick())
+        :draft(seat) => current.draft(shortsighted_pick(current, seat))
+        :summer => current.end_spring()
+        :over => break
+      }
+    }
+
+    if current.leaders() == [0] { wins += 1 }
+  }
+
+  expect wins >= 28
+}
