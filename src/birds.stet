@@ -21,17 +21,17 @@ pub type Brood = Int where 1 <= it <= 9
 // The fledglings that a bird raises in one summer.
 pub table brood(species: Species, tree: Tree) -> Brood {
   :wren       | :oak => 5
-  :wren       | :ash => 3
-  :wren       | :elm => 4
-  :wren       | :fir => 6
+  :wren       | :ash => 6
+  :wren       | :elm => 7
+  :wren       | :fir => 4
   :woodpecker | _    => 2
   :starling   | :oak => 4
   :starling   | :ash => 5
   :starling   | :elm => 3
   :starling   | :fir => 2
-  :owl        | :oak => 5
-  :owl        | :ash => 2
-  :owl        | :elm => 4
+  :owl        | :oak => 4
+  :owl        | :ash => 1
+  :owl        | :elm => 2
   :owl        | :fir => 3
 }
 

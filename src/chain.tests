@@ -17,7 +17,7 @@ test "one owl moves a starling, a woodpecker and a wren" {
 
 test "a bird that moves up leaves its hole to the next, and nobody is evicted" {
   var residents: List<Resident> = [resident(2, 0), resident(1)]
-  expect steps(resettle([hole(:ash, 3), hole(:fir, 3)], edit residents))
+  expect steps(resettle([hole(:ash, 3), hole(:elm, 3)], edit residents))
     == [Step { bird: card(2), to: 1, evicted: none }, Step { bird: card(1), to: 0, evicted: none }]
 }
 

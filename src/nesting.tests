@@ -14,7 +14,7 @@ test "a starling fits from 4 to 7 cm, and no further" {
 }
 
 test "the strongest bird gets the best tree, and the weakest may get nothing" {
-  expect homes([hole(:ash, 3), hole(:fir, 3)], [3, 2, 1]) == [1, 0, none]
+  expect homes([hole(:ash, 3), hole(:elm, 3)], [3, 2, 1]) == [1, 0, none]
 }
 
 test "of two holes that are as good, a bird takes the older" {

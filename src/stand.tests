@@ -20,7 +20,7 @@ test "a hole passes from its woodpecker to a starling, and then to an owl" {
 
   _ = stand.pass_year()
   expect stand.holes[0].width == 8 and stand.home_of(55) == 0
-  expect stand.residents.size == 1 and stand.fledglings(2) == 5
+  expect stand.residents.size == 1 and stand.fledglings(2) == 4
 }
 
 test "a bird that widens its hole beyond its own range has to leave it" {
@@ -34,7 +34,7 @@ test "a wren stays for two springs, and leaves its hole as it found it" {
   var stand = Stand.new([hole(:fir, 3), hole(:oak, 9)])
   _ = stand.admit(card(1), 0)
   _ = stand.pass_year()
-  expect stand.fledglings(0) == 6
+  expect stand.fledglings(0) == 4
   _ = stand.pass_year()
   expect stand.residents.is_empty() and stand.holes == [hole(:fir, 3), hole(:oak, 9)]
 }
