@@ -1,0 +1,50 @@
+import ./samples { card, hole }
+
+fn admitted(edit trees: Stand, strength: Int, owner: Seat, tree: birds.Tree? = none) -> List<Text> {
+  moves = trees.admit(card(strength), owner, tree)
+  arrival(trees, card(strength), moves)
+}
+
+test "a chain of evictions is told in order, to its end" {
+  var trees = Stand.new([hole(:ash, 7), hole(:oak, 4), hole(:ash, 3)])
+  expect admitted(edit trees, 40, 1) == ["  1. Blue's starling 40 takes ash1."]
+  _ = admitted(edit trees, 20, 2)
+  _ = admitted(edit trees, 5, 3)
+  expect admitted(edit trees, 55, 0) == [
+    "  1. Red's owl 55 takes ash1 from Blue's starling 40.",
+    "  2. Blue's starling 40, put out of ash1, takes oak1 from Green's woodpecker 20.",
+    "  3. Green's woodpecker 20, put out of oak1, takes ash2 from Gold's wren 5.",
+    "  4. Gold's wren 5, put out of ash2, has nowhere to go.",
+  ]
+}
+
+test "a woodpecker drills, and a bird with no hole waits" {
+  var trees = Stand.new([hole(:oak, 2)])
+  expect admitted(edit trees, 20, 0, :oak)
+    == ["  It drills oak2, a new hole in the Old Oak.", "  1. Red's woodpecker 20 takes oak2."]
+  expect admitted(edit trees, 55, 0) == ["  It finds no hole that it can win, and waits."]
+}
+
+test "the turn of the year tells of widening, leaving and moving" {
+  var trees = Stand.new([hole(:ash, 4), hole(:elm, 2), hole(:fir, 2)])
+  _ = trees.admit(card(40), 0)
+  _ = trees.admit(card(9), 1)
+  _ = trees.pass_year()
+  _ = trees.admit(card(8), 0)
+  before = copy trees
+  moves = trees.pass_year()
+  expect winter(before, trees) == [
+    "Winter 2.",
+    "  Red's starling 40 has widened ash1 from 6 to 8 cm.",
+    "  Blue's wren 9 leaves elm1 for good.",
+  ]
+  expect chain_lines(trees, moves) == [
+    "  1. Red's starling 40, finding ash1 too wide, has nowhere to go.",
+    "  2. Red's wren 8 leaves fir1 and takes elm1.",
+  ]
+}
+
+test "a tie is told as a shared win" {
+  expect ending(Game.new(3, 1))
+    == ["", "Fledglings raised: Red 0, Blue 0, Green 0.", "Red, Blue and Green share the win!"]
+}
