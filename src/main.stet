@@ -1,5 +1,6 @@
 // Tenants of the Old Oak, a bird-drafting game that reads and prints whole lines.
 import cli
+import ./board
 import ./computer { Outlook }
 import ./game { Game, Pick, PlayerCount }
 import ./names
@@ -27,6 +28,8 @@ fn draft(edit current: Game, seat: Seat, pick: Pick) {
 
 fn end_spring(edit current: Game) {
   before = copy current
+  say([""])
+  say(board.holes(current.stand))
   moves = current.end_spring()
   say(story.summer(before, current))
   if current.is_over { return }

@@ -1,0 +1,94 @@
+// Shows how things stand. Each function returns the lines to print.
+import unicode
+import ./birds { Bird, Tree }
+import ./game { Game }
+import ./names
+import ./nesting { HoleId, Resident, Seat }
+import ./stand { Stand }
+
+pub fn columns(rows: [List<Text>]) -> List<Text> {
+  unicode.format_table(rows, []).lines().map(line => "  {line.trim_end()}")
+}
+
+// Draws a # for each cm of the entrance, and a + for each that its tenant will add.
+fn entrance(trees: Stand, id: HoleId) -> List<Text> {
+  now = trees.holes[id].width
+  next = if trees.spring < game.springs { trees.next_width(id) } else { now }
+  ["{"#".repeat(now)}{"+".repeat(next - now)}", if next > now { "{now} > {next}" } else { "{now}" }]
+}
+
+fn stay(resident: Resident) -> Text {
+  if resident.last_spring >= game.springs { "the end" } else { "summer {resident.last_spring}" }
+}
+
+pub fn holes(trees: Stand) -> List<Text> {
+  var rows: List<List<Text>> = [["Hole", "Entrance", "cm", "Tenant", "Raises", "Until"]]
+  for tree in Tree.all {
+    for id, hole in trees.holes {
+      if hole.tree != tree { continue }
+      var row: List<Text> = [names.hole(trees, id)]
+      row.append(entrance(trees, id))
+      if trees.tenant(id) is some(tenant) {
+        row.append([names.resident(tenant), "{trees.brood(tenant)}", stay(tenant)])
+      } else {
+        row.push("-")
+      }
+
+      rows.push(row)
+    }
+  }
+
+  for resident in trees.residents {
+    if resident.home is none {
+      rows.push(["-", "waiting", "", names.resident(resident), "0", stay(resident)])
+    }
+  }
+
+  columns(rows)
+}
+
+// Says what would become of a bird that arrived now.
+fn prospect(trees: Stand, bird: Bird, seat: Seat) -> Text {
+  // Woodpeckers like every tree alike, so any will do to find out.
+  var tried = copy trees
+  moves = tried.admit(bird, seat, if bird.drills() { Tree.oak } else { none })
+  to = moves.first_where(move => move.mover.bird == bird)?.to else {
+    return if bird.drills() { "loses its new hole, and waits" } else { "waits for a hole" }
+  }
+
+  place = if tried.holes[to].maker == bird { "its new hole" } else { names.hole(tried, to) }
+  outcome = "raises {tried.holes[to].brood(bird)} in {place}"
+  evictions = moves.count(move => move.evicted is not none)
+  if evictions == 0 { outcome } else { "{outcome}, {evictions.with_noun("eviction", "evictions")}" }
+}
+
+fn flock(trees: Stand, offered: [Bird], seat: Seat) -> List<Text> {
+  var rows: List<List<Text>> = [["Flock", "Needs", "If you draft it now"]]
+  for bird in offered {
+    needs = "{bird.species.narrowest}-{bird.species.widest} cm"
+    rows.push([names.bird(bird), needs, prospect(trees, bird, seat)])
+  }
+
+  columns(rows)
+}
+
+fn standings(current: Game) -> Text {
+  List
+    .filled_by(current.scores.size, seat => {
+      "{names.player(seat)} {current.scores[seat]} (+{current.stand.fledglings(seat)} nesting)"
+    })
+    .join(", ")
+}
+
+// All that a player needs to make a pick.
+pub fn for_turn(current: Game, seat: Seat) -> List<Text> {
+  var lines: List<Text> = ["", "Fledglings: {standings(current)}", ""]
+  lines.append(holes(current.stand))
+  lines.push("")
+  lines.append(flock(current.stand, current.flock, seat))
+  lines.push("")
+  lines.push(
+    "Still to pick in spring {current.stand.spring}: {current.turns.map(names.player).join(", ")}."
+  )
+  lines
+}

@@ -1,0 +1,45 @@
+import ./samples { card, hole }
+
+fn small_stand() -> Stand {
+  var trees = Stand.new([hole(:fir, 2), hole(:ash, 7), hole(:oak, 4), hole(:ash, 3)])
+  _ = trees.admit(card(40), 1)
+  _ = trees.admit(card(20), 0)
+  trees
+}
+
+test "the holes are listed by tree, with what they'll become, and then the birds that wait" {
+  var trees = small_stand()
+  _ = trees.admit(card(38), 2)
+  _ = trees.admit(card(37), 2)
+  expect holes(trees) == [
+    "  Hole  Entrance   cm     Tenant               Raises  Until",
+    "  oak1  ####++     4 > 6  Green's starling 38  4       summer 3",
+    "  ash1  #######++  7 > 9  Blue's starling 40   5       summer 3",
+    "  ash2  ###+       3 > 4  Red's woodpecker 20  2       summer 3",
+    "  fir1  ##         2      -",
+    "  -     waiting           Green's starling 37  0       summer 3",
+  ]
+}
+
+test "no widening is promised in the last spring" {
+  var trees = Stand.new([hole(:ash, 4)])
+  for _ in 1..game.springs { _ = trees.pass_year() }
+  _ = trees.admit(card(40), 0)
+  expect holes(trees)[1] == "  ash1  ####      4   Red's starling 40  5       the end"
+}
+
+test "each bird in the flock is shown with what it would do" {
+  expect flock(small_stand(), [card(55), card(30), card(1)], 0) == [
+    "  Flock          Needs    If you draft it now",
+    "  owl 55         7-12 cm  raises 1 in ash1, 2 evictions",
+    "  woodpecker 30  3-6 cm   raises 4 in its new hole",
+    "  wren 1         2-4 cm   raises 6 in ash2",
+  ]
+}
+
+test "a bird that would get no hole is shown as waiting" {
+  var trees = Stand.new([])
+  _ = trees.admit(card(30), 1)
+  expect prospect(trees, card(55), 0) == "waits for a hole"
+  expect prospect(trees, card(20), 0) == "loses its new hole, and waits"
+}
