@@ -1,0 +1,47 @@
+// Reads what a player types.
+import ./birds { Species, Tree }
+import ./game { Pick }
+
+pub type Command = draft(Pick) | preview(Pick) | hint | look | rules | help | quit
+
+// Reads a pick such as `41` or `23 fir`. The bird's species may come first, as on the board.
+fn parse_pick(words: [Text]) -> Pick? {
+  if words.first() is some(first) and Species.from_name(first) is some(species) {
+    pick = try parse_number_and_tree(words[1..])
+
+    // A slip in the number mustn't draft another kind of bird than the one that was named.
+    is_match = birds.deck().has(birds.Bird { species, strength: pick.strength })
+    return if is_match { pick } else { none }
+  }
+
+  parse_number_and_tree(words)
+}
+
+fn parse_number_and_tree(words: [Text]) -> Pick? {
+  match words {
+    [number] => Pick { strength: try number.to_int() }
+    [number, tree] => Pick { strength: try number.to_int(), tree: try Tree.from_name(tree) }
+    else => none
+  }
+}
+
+// Returns none if the line isn't a command.
+pub fn parse(line: [u8]) -> Command? {
+  text = (try line.utf8()).lower_ascii()
+  words: List<Text> = text.words().map(word => copy word)
+  match words {
+    [] | ["look"] => :look
+    ["hint"] => :hint
+    ["rules"] => :rules
+    ["help"] | ["?"] => :help
+    ["quit"] => :quit
+    ["try", ..] => :preview(try parse_pick(words[1..]))
+    ["draft", ..] => :draft(try parse_pick(words[1..]))
+    else => :draft(try parse_pick(words))
+  }
+}
+
+// Returns what to type for a pick.
+pub fn spell(pick: Pick) -> Text {
+  if pick.tree is some(tree) { "{pick.strength} {tree.name}" } else { "{pick.strength}" }
+}

@@ -1,0 +1,28 @@
+test "a pick is a number, and perhaps a tree" {
+  expect parse("41") == :draft(Pick { strength: 41 })
+  expect parse("  Draft\t23 FIR ") == :draft(Pick { strength: 23, tree: :fir })
+  expect parse("try 23 oak") == :preview(Pick { strength: 23, tree: :oak })
+}
+
+test "a species may be named, if it's the right one" {
+  expect parse("owl 55") == :draft(Pick { strength: 55 })
+  expect parse("try woodpecker 23 elm") == :preview(Pick { strength: 23, tree: :elm })
+  expect parse("owl 5") is none
+}
+
+test "the other commands are single words" {
+  expect parse("") == :look and parse("look") == :look and parse("hint") == :hint
+  expect parse("rules") == :rules and parse("?") == :help and parse("QUIT") == :quit
+}
+
+test "anything else is refused" {
+  expect parse(each("try", "owl", "23 yew", "23 oak oak", "quit now", "4.5")) is none
+  expect parse("99999999999999999999") is none
+  expect parse([0xff]) is none
+}
+
+test "every pick reads back as it's spelled" (pick: Pick) {
+  expect parse(spell(pick)) == :draft(pick)
+}
+
+test "no line makes it panic" (line: List<u8>) { _ = parse(line) }
