@@ -1,9 +1,42 @@
 // The text that teaches the game.
-import unicode
 import ./birds { Species, Tree }
+import ./board
+import ./game
+
+pub const help = """
+  Type one of these:
+    41          draft bird 41
+    23 fir      draft woodpecker 23, and drill in the fir (or oak, ash or elm)
+    try 41      see the chain that a pick would set off, without making it
+    hint        ask what a computer player would pick
+    look        show the holes and the flock again
+    rules       show the rules
+    help        show this list
+    quit        leave the game
+  """
+
+pub fn rules() -> Text {
+  """
+    Draft {game.picks_each} birds a spring, for {game.springs} springs. Whoever raises the most fledglings wins.
+
+    {species_table().join("\n")}
+
+    - A bird's number is its strength. Under each tree is how many fledglings
+      it raises there each summer.
+    - A bird takes the hole that fits it where it raises the most, and of two
+      that are as good, the older (oak1 before oak2). If a weaker bird is there,
+      even one of yours, that bird is put out and goes to its own next choice.
+    - A bird with no hole waits, and moves in as soon as it can win one.
+    - A woodpecker drills a {birds.drilled_width} cm hole as it arrives, in a tree that you choose.
+      It raises {birds.own_hole_brood} there, for as long as it can keep it.
+    - Each year, tenants widen their holes, and holes never shrink. Then birds
+      whose time is up leave, and the rest settle again.
+    - Whoever trails picks first and last.
+    """
+}
 
 // Returns a table of what each species needs, and what it raises in each tree.
-pub fn species_table() -> Text {
+fn species_table() -> List<Text> {
   var heading: List<Text> = ["Bird", "Strength", "Entrance", "Widens", "Stays"]
   for tree in Tree.all { heading.push(tree.name) }
 
@@ -21,5 +54,5 @@ pub fn species_table() -> Text {
     weakest += species.cards
   }
 
-  unicode.format_table(rows, []).trim_end()
+  board.columns(rows)
 }

@@ -1,19 +1,94 @@
 // These tests run the real main on a simulated machine.
-import server/scenarios { run_command }
+import server/scenarios { becomes_true, run_command, start_command }
+import ./birds
 
 fn with_tool(scene: fn()) { scenarios.run(main, autostart: false, scene) }
 
 test "computers play a whole game, and its seed repeats it" with scenarios {
   with_tool(() => {
-    game_run = run_command("--players 2 --seed 7")
+    game_run = run_command("--players 2 --humans 0 --seed 7")
     expect game_run.exit_code == 0 and game_run.stdout.count(" drafts ") == 24
     expect game_run.stdout.ends_with(" wins!\n")
-    expect run_command("--players 2 --seed 7") == game_run
+    expect run_command("--players 2 --humans 0 --seed 7") == game_run
   })
 }
 
 test "a table of the wrong size is refused" with scenarios {
   with_tool(() => {
-    for arguments in ["-p 1", "-p 5", "-s -1"] { expect run_command(arguments).exit_code == 2 }
+    for arguments in ["-p 1", "-p 5", "-p 2 --humans 3", "--humans -1", "-s -1"] {
+      expect run_command(arguments).exit_code == 2
+    }
+  })
+}
+
+// With this seed, Green drafts first, and Red may then draft starling 51 or woodpecker 36.
+fn play_as_red(input: [u8]) -> Text {
+  game_run = run_command("--seed 5", input: input)
+  expect game_run.exit_code == 0 and game_run.stderr == ""
+  game_run.stdout
+}
+
+test "each line is answered as it's typed" with scenarios {
+  with_tool(() => {
+    process = start_command("--seed 5")
+    expect becomes_true(
+      1s,
+      () => process.stdout().ends_with("Red, which bird? (a number, or help)\n"),
+    )
+    process.type_text("36 elm\n")
+    expect becomes_true(
+      1s,
+      () => process.stdout().contains("It drills elm3, a new hole in the elm."),
+    )
+    process.type_text("quit\n")
+    expect process.wait_for_exit(1s) == 0
+    expect process.stdout().ends_with("The game is left unfinished.\n")
+  })
+}
+
+test "a line that isn't a legal pick is answered, and changes nothing" with scenarios {
+  (line, answer) = each(
+    ("99", "There's no bird 99 in the flock."),
+    ("60", "There's no bird 60 in the flock."),
+    ("36", "Name a tree for it to drill"),
+    ("51 oak", "Only woodpeckers drill"),
+    ("pigeon", "That isn't a command."),
+    ("try 46", "Red could draft starling 46.\n  1. Red's starling 46 takes ash2."),
+    ("try 36", "Name a tree for it to drill"),
+    ("hint", "A computer would type \"51\"."),
+    ("", "Still to pick in spring 1: Red, Blue, Blue, Red, Green."),
+    ("rules", "starling    37-51     4-7 cm    +2 cm   3 springs  4    5    3    2"),
+    ("help", "leave the game"),
+  )
+  with_tool(() => {
+    (_, some(after_prompt)) = play_as_red("{line}\n51\n23 fir\n").cut_text("which bird?") else {
+      panic("Red wasn't asked")
+    }
+
+    (reply, rest) = after_prompt.cut_text("which bird?")
+    expect reply.contains(answer)
+    expect rest == play_as_red("51\n23 fir\n").cut_text("which bird?").1
+  })
+}
+
+test "the game stops if the input ends" with scenarios {
+  with_tool(() => {
+    expect play_as_red("").ends_with("The game is left unfinished.\n")
+  })
+}
+
+// Lines that name every bird in turn, so that each prompt soon meets a legal pick.
+fn every_pick(times: Int) -> Text {
+  birds.deck()
+    .map(bird => if bird.drills() { "{bird.strength} oak\n" } else { "{bird.strength}\n" })
+    .join("")
+    .repeat(times)
+}
+
+test "four people can play to the end" with scenarios {
+  with_tool(() => {
+    printed = run_command("-p 4 --humans 4 -s 1", input: every_pick(48)).stdout
+    for name in ["Red", "Blue", "Green", "Gold"] { expect printed.count("{name} drafts ") == 12 }
+    expect printed.contains("Fledglings raised: ")
   })
 }

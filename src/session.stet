@@ -1,0 +1,115 @@
+// Plays a game at the terminal.
+import io
+import ./board
+import ./commands
+import ./computer { Outlook }
+import ./game { Game, Pick, Refusal }
+import ./guide
+import ./names
+import ./nesting { Seat }
+import ./story
+
+fn say(lines: [Text]) {
+  for line in lines { Console.print(line) }
+}
+
+fn explain(refusal: Refusal) -> Text {
+  match refusal {
+    :not_in_flock(strength) => "There's no bird {strength} in the flock."
+    :needs_tree(bird) =>
+      "Name a tree for it to drill, as in \"{bird.strength} oak\" (or ash, elm or fir)."
+    :cannot_drill(bird) => "Only woodpeckers drill, so just type \"{bird.strength}\"."
+  }
+}
+
+// Makes the pick, and tells all that comes of it.
+fn draft(edit current: Game, seat: Seat, pick: Pick, verb: Str) {
+  bird = pick.bird_in(current.flock)
+  moves = current.draft(pick)
+  say(["", "{names.player(seat)} {verb} {names.bird(bird)}."])
+  say(story.arrival(current.stand, bird, moves))
+}
+
+fn preview(current: Game, seat: Seat, pick: Pick) {
+  var imagined = copy current
+  draft(edit imagined, seat, pick, "could draft")
+}
+
+// Asks until the player makes a legal pick. Returns none if they quit, or the input ends.
+fn ask(current: Game, seat: Seat, edit input: io.Reader) -> Pick? {
+  say(board.for_turn(current, seat))
+  loop {
+    say(["", "{names.player(seat)}, which bird? (a number, or help)"])
+    line = try input.read_line()
+    command = commands.parse(line) else {
+      Console.print("That isn't a command. Type a bird's number, or help.")
+      continue
+    }
+
+    {
+      match command {
+        :draft(pick) => {
+          _ = pick.bird_in(current.flock)
+          return pick
+        }
+        :preview(pick) => preview(current, seat, pick)
+        :hint => Console.print(
+          "A computer would type \"{commands.spell(Outlook.of(current).best_pick())}\"."
+        )
+        :look => say(board.for_turn(current, seat))
+        :rules => Console.print(guide.rules())
+        :help => Console.print(guide.help)
+        :quit => return none
+      }
+    } catch refusal {
+      Console.print(explain(refusal))
+    }
+  }
+}
+
+fn end_spring(edit current: Game) {
+  before = copy current
+  moves = current.end_spring()
+  say([""])
+  say(board.holes(before.stand))
+  say(story.summer(before, current))
+  if current.is_over { return }
+  say(story.winter(before.stand, current.stand))
+  say(story.spring(current, moves))
+}
+
+fn welcome(players: Size, humans: Size) {
+  if humans == 0 { return }
+  say(["", guide.rules(), "", guide.help, ""])
+  for seat in 0..players {
+    name = names.player(seat)
+    Console.print(if seat < humans { "You play {name}." } else { "The computer plays {name}." })
+  }
+}
+
+// People have the first `humans` seats, and computers the rest.
+pub fn play(take start: Game, humans: Size) {
+  var current = start, input = io.stdin()
+  welcome(current.scores.size, humans)
+  say(story.spring(current, []))
+  loop {
+    match current.phase() {
+      :draft(seat) => {
+        pick = if seat >= humans {
+          Outlook.of(current).best_pick()
+        } else {
+          ask(current, seat, edit input) else {
+            Console.print("The game is left unfinished.")
+            return
+          }
+        }
+
+        draft(edit current, seat, pick, "drafts") catch _ { panic("the pick was checked") }
+      }
+      :summer => end_spring(edit current)
+      :over => break
+    }
+  }
+
+  say(story.ending(current))
+}
