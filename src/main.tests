@@ -1,6 +1,7 @@
 // These tests run the real main on a simulated machine.
 import server/scenarios { becomes_true, run_command, start_command }
 import ./birds
+import ./referee
 
 fn with_tool(scene: fn()) { scenarios.run(main, autostart: false, scene) }
 
@@ -91,4 +92,9 @@ test "four people can play to the end" with scenarios {
     for name in ["Red", "Blue", "Green", "Gold"] { expect printed.count("{name} drafts ") == 12 }
     expect printed.contains("Fledglings raised: ")
   })
+}
+
+test "what's printed keeps the rules, at every size of table" with scenarios {
+  arguments = "--players {each(2..5)} --humans {each(0..3)} --seed {each(1..3)}"
+  with_tool(() => referee.check_whole_game(run_command(arguments, input: every_pick(24)).stdout))
 }

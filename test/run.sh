@@ -2,5 +2,19 @@
 # Runs the built program, $PROGRAM, in an empty folder.
 set -eu
 
+# The largest game is played to its end.
 "$PROGRAM" --players 4 --humans 0 --seed 1 > out
 test "$(grep -c ' drafts ' out)" = 48
+grep -q '^Fledglings raised: ' out
+
+# A line of 10 MB is refused like any other, and the player keeps the turn.
+{ head -c 10000000 /dev/zero | tr '\0' x; printf '\n51\nquit\n'; } | "$PROGRAM" --seed 5 > out
+grep -q "^That isn't a command" out
+grep -q '^Red drafts starling 51\.$' out
+
+# A bad option prints nothing on standard output.
+code=0
+"$PROGRAM" --players 5 > out 2> err || code=$?
+test "$code" = 2
+test ! -s out
+grep -q 'must be 2 to 4' err
