@@ -1,10 +1,14 @@
 // The birds and the trees: every number that's printed on a card.
 
-pub table Tree | title: Str {
-  oak          | "the Old Oak"
-  ash          | "the ash"
-  elm          | "the elm"
-  fir          | "the fir"
+pub type Brood = Int where 1 <= it <= 9
+
+// A woodpecker raises `own_hole_brood` in the hole that it drilled. That's highest in the trees
+// that starlings like, so the choice is between a large brood and a safe one.
+pub table Tree | title: Str    | own_hole_brood: Brood {
+  oak          | "the Old Oak" | 5
+  ash          | "the ash"     | 6
+  elm          | "the elm"     | 4
+  fir          | "the fir"     | 3
 }
 
 // A species nests behind an entrance from `narrowest` to `widest` cm, and each summer it adds
@@ -15,8 +19,6 @@ pub table Species | narrowest: Size | widest: Size | widens: Size | springs: Siz
   starling        | 4               | 7            | 2            | 3             | 15
   owl             | 7               | 12           | 0            | 4             | 9
 }
-
-pub type Brood = Int where 1 <= it <= 9
 
 // The fledglings that a bird raises in one summer.
 pub table brood(species: Species, tree: Tree) -> Brood {
@@ -35,9 +37,8 @@ pub table brood(species: Species, tree: Tree) -> Brood {
   :owl        | :fir => 3
 }
 
-// A woodpecker drills a hole of this width when it arrives, and does better there than elsewhere.
+// A woodpecker drills a hole of this width when it arrives.
 pub const drilled_width = 3
-pub const own_hole_brood: Brood = 4
 
 // No two cards have the same strength, so players name a bird by it.
 pub data Bird { species: Species, strength: Int }

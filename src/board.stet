@@ -49,15 +49,19 @@ pub fn holes(trees: Stand) -> List<Text> {
 
 // Says what would become of a bird that arrived now.
 fn prospect(trees: Stand, bird: Bird, seat: Seat) -> Text {
-  // Woodpeckers like every tree alike, so any will do to find out.
+  // The tree doesn't affect who gets a new hole, so any will do to find out.
   var tried = copy trees
   moves = tried.admit(bird, seat, if bird.drills() { Tree.oak } else { none })
   to = moves.first_where(move => move.mover.bird == bird)?.to else {
     return if bird.drills() { "loses its new hole, and waits" } else { "waits for a hole" }
   }
 
-  place = if tried.holes[to].maker == bird { "its new hole" } else { names.hole(tried, to) }
-  outcome = "raises {tried.holes[to].brood(bird)} in {place}"
+  if tried.holes[to].maker == bird {
+    broods = Tree.all.map(tree => "{tree.name} {tree.own_hole_brood}").join(", ")
+    return "raises in its new hole: {broods}"
+  }
+
+  outcome = "raises {tried.holes[to].brood(bird)} in {names.hole(tried, to)}"
   evictions = moves.count(move => move.evicted is not none)
   if evictions == 0 { outcome } else { "{outcome}, {evictions.with_noun("eviction", "evictions")}" }
 }

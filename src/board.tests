@@ -1,4 +1,4 @@
-import ./samples { card, hole }
+import ./samples { Card, Site, card, distinct, hole, holes_at }
 
 fn small_stand() -> Stand {
   var trees = Stand.new([hole(:fir, 2), hole(:ash, 7), hole(:oak, 4), hole(:ash, 3)])
@@ -32,7 +32,7 @@ test "each bird in the flock is shown with what it would do" {
   expect flock(small_stand(), [card(55), card(30), card(1)], 0) == [
     "  Flock          Needs    If you draft it now",
     "  owl 55         7-12 cm  raises 1 in ash1, 2 evictions",
-    "  woodpecker 30  3-6 cm   raises 4 in its new hole",
+    "  woodpecker 30  3-6 cm   raises in its new hole: oak 5, ash 6, elm 4, fir 3",
     "  wren 1         2-4 cm   raises 6 in ash2",
   ]
 }
@@ -42,4 +42,20 @@ test "a bird that would get no hole is shown as waiting" {
   _ = trees.admit(card(30), 1)
   expect prospect(trees, card(55), 0) == "waits for a hole"
   expect prospect(trees, card(20), 0) == "loses its new hole, and waits"
+}
+
+test "whether a woodpecker keeps its new hole doesn't depend on the tree" (
+  sites: List<Site>,
+  cards: List<Card>,
+  tree: Tree,
+) {
+  var trees = Stand.new(holes_at(sites))
+  for bird in distinct(cards) {
+    if bird.drills() {
+      var in_oak = copy trees
+      expect in_oak.admit(bird, 0, :oak) == trees.admit(bird, 0, tree)
+    } else {
+      _ = trees.admit(bird, 0)
+    }
+  }
 }

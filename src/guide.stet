@@ -28,7 +28,7 @@ pub fn rules() -> Text {
       even one of yours, that bird is put out and goes to its own next choice.
     - A bird with no hole waits, and moves in as soon as it can win one.
     - A woodpecker drills a {birds.drilled_width} cm hole as it arrives, in a tree that you choose.
-      It raises {birds.own_hole_brood} there, for as long as it can keep it.
+      It raises more there than elsewhere, for as long as it can keep it.
     - Each year, tenants widen their holes, and holes never shrink. Then birds
       whose time is up leave, and the rest settle again.
     - Whoever trails picks first and last.
@@ -51,6 +51,12 @@ fn species_table() -> List<Text> {
     ]
     for tree in Tree.all { row.push("{birds.brood(species, tree)}") }
     rows.push(row)
+    if species is :woodpecker {
+      var own_row: List<Text> = ["  own hole", "", "", "", ""]
+      for tree in Tree.all { own_row.push("{tree.own_hole_brood}") }
+      rows.push(own_row)
+    }
+
     weakest += species.cards
   }
 

@@ -10,7 +10,12 @@ fn choices(holes: [Hole], bird: Bird) -> List<Int> {
   var ranked = List<(Int, Int)>()
   for id, hole in holes {
     if hole.width < bird.species.narrowest or hole.width > bird.species.widest { continue }
-    fledglings: Int = if hole.maker == bird { 4 } else { birds.brood(bird.species, hole.tree) }
+    fledglings: Int = if hole.maker == bird {
+      hole.tree.own_hole_brood
+    } else {
+      birds.brood(bird.species, hole.tree)
+    }
+
     ranked.push((-fledglings, id))
   }
 

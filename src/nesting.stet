@@ -18,7 +18,7 @@ pub fn Hole.fits(self, bird: Bird) -> Bool {
 }
 
 pub fn Hole.brood(self, bird: Bird) -> Brood {
-  if @maker == bird { birds.own_hole_brood } else { birds.brood(bird.species, @tree) }
+  if @maker == bird { @tree.own_hole_brood } else { birds.brood(bird.species, @tree) }
 }
 
 // Returns the best hole that fits the bird and that no stronger bird holds.

@@ -35,10 +35,8 @@ fn Referee.brood(self, bird: Int, hole: Str) -> Int {
   }
 
   if not (narrowest <= @holes[hole].width <= widest) { return 0 }
-  if @drilled.get(bird) == hole { return 4 }
-  by_tree[
-    ["oak", "ash", "elm", "fir"].find_where(tree => hole.starts_with(tree)) else panic("no tree")
-  ]
+  tree = ["oak", "ash", "elm", "fir"].find(hole[..3]) else panic("{hole} is in no tree")
+  if @drilled.get(bird) == hole { [5, 6, 4, 3][tree] } else { by_tree[tree] }
 }
 
 fn Referee.vacate(edit self, bird: Int) {

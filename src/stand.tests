@@ -9,7 +9,7 @@ test "a hole passes from its woodpecker to a starling, and then to an owl" {
   var stand = Stand.new([])
   _ = stand.admit(card(20), 0, :oak)
   _ = stand.admit(card(40), 1)
-  expect stand.home_of(20) == 0 and stand.fledglings(0) == 4 and stand.fledglings(1) == 0
+  expect stand.home_of(20) == 0 and stand.fledglings(0) == 5 and stand.fledglings(1) == 0
 
   expect stand.pass_year().map(move => move.mover.bird) == [card(40), card(20)]
   _ = stand.admit(card(55), 2)
