@@ -16,7 +16,7 @@ pub table Tree | title: Str    | own_hole_brood: Brood {
 pub table Species | narrowest: Size | widest: Size | widens: Size | springs: Size | cards: Size {
   wren            | 2               | 4            | 0            | 2             | 18
   woodpecker      | 3               | 6            | 1            | 3             | 18
-  starling        | 4               | 7            | 2            | 3             | 15
+  starling        | 4               | 8            | 2            | 3             | 15
   owl             | 7               | 12           | 0            | 4             | 9
 }
 

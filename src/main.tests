@@ -58,7 +58,7 @@ test "a line that isn't a legal pick is answered, and changes nothing" with scen
     ("try 36", "Name a tree for it to drill"),
     ("hint", "A computer would type \"51\"."),
     ("", "Still to pick in spring 1: Red, Blue, Blue, Red, Green."),
-    ("rules", "starling    37-51     4-7 cm    +2 cm   3 springs  4    5    3    2"),
+    ("rules", "starling    37-51     4-8 cm    +2 cm   3 springs  4    5    3    2"),
     ("help", "leave the game"),
   )
   with_tool(() => {

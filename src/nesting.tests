@@ -9,8 +9,8 @@ fn ranked(arrivals: [Bird]) -> List<Resident> {
   arrivals.sorted_by(bird => -bird.strength).map(bird => resident(bird.strength))
 }
 
-test "a starling fits from 4 to 7 cm, and no further" {
-  expect [3, 4, 7, 8].map(width => hole(:oak, width).fits(card(40))) == [false, true, true, false]
+test "a starling fits from 4 to 8 cm, and no further" {
+  expect [3, 4, 8, 9].map(width => hole(:oak, width).fits(card(40))) == [false, true, true, false]
 }
 
 test "the strongest bird gets the best tree, and the weakest may get nothing" {

@@ -30,7 +30,7 @@ fn Referee.brood(self, bird: Int, hole: Str) -> Int {
   (narrowest, widest, by_tree) = match @birds[bird].species {
     "wren" => (2, 4, [5, 6, 7, 4])
     "woodpecker" => (3, 6, [2, 2, 2, 2])
-    "starling" => (4, 7, [4, 5, 3, 2])
+    "starling" => (4, 8, [4, 5, 3, 2])
     else => (7, 12, [4, 1, 2, 3])
   }
 

@@ -24,10 +24,10 @@ test "a hole passes from its woodpecker to a starling, and then to an owl" {
 }
 
 test "a bird that widens its hole beyond its own range has to leave it" {
-  var stand = Stand.new([hole(:ash, 6)])
+  var stand = Stand.new([hole(:ash, 7)])
   _ = stand.admit(card(40), 0)
   expect stand.pass_year().map(move => move.to) == [none]
-  expect stand.holes[0].width == 8
+  expect stand.holes[0].width == 9
 }
 
 test "a wren stays for two springs, and leaves its hole as it found it" {

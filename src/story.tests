@@ -26,7 +26,7 @@ test "a woodpecker drills, and a bird with no hole waits" {
 }
 
 test "the turn of the year tells of widening, leaving and moving" {
-  var trees = Stand.new([hole(:ash, 4), hole(:elm, 2), hole(:fir, 2)])
+  var trees = Stand.new([hole(:ash, 5), hole(:elm, 2), hole(:fir, 2)])
   _ = trees.admit(card(40), 0)
   _ = trees.admit(card(9), 1)
   _ = trees.pass_year()
@@ -35,7 +35,7 @@ test "the turn of the year tells of widening, leaving and moving" {
   moves = trees.pass_year()
   expect winter(before, trees) == [
     "Winter 2.",
-    "  Red's starling 40 has widened ash1 from 6 to 8 cm.",
+    "  Red's starling 40 has widened ash1 from 7 to 9 cm.",
     "  Blue's wren 9 leaves elm1 for good.",
   ]
   expect chain_lines(trees, moves) == [
