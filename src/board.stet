@@ -51,6 +51,8 @@ pub fn holes(trees: Stand) -> List<Text> {
 fn prospect(trees: Stand, bird: Bird, seat: Seat) -> Text {
   // The tree doesn't affect who gets a new hole, so any will do to find out.
   var tried = copy trees
+
+  // allow(slow-guard): The stand never has more than a few dozen birds to check.
   moves = tried.admit(bird, seat, if bird.drills() { Tree.oak } else { none })
   to = moves.first_where(move => move.mover.bird == bird)?.to else {
     return if bird.drills() { "loses its new hole, and waits" } else { "waits for a hole" }
@@ -79,14 +81,14 @@ fn flock(trees: Stand, offered: [Bird], seat: Seat) -> List<Text> {
 fn standings(current: Game) -> Text {
   List
     .filled_by(current.scores.size, seat => {
-      "{names.player(seat)} {current.scores[seat]} (+{current.stand.fledglings(seat)} nesting)"
+      "{names.player(seat)} {current.scores[seat]} (+{current.stand.fledglings(seat)})"
     })
     .join(", ")
 }
 
 // All that a player needs to make a pick.
 pub fn for_turn(current: Game, seat: Seat) -> List<Text> {
-  var lines: List<Text> = ["", "Fledglings: {standings(current)}", ""]
+  var lines: List<Text> = ["", "Raised (+nesting): {standings(current)}", ""]
   lines.append(holes(current.stand))
   lines.push("")
   lines.append(flock(current.stand, current.flock, seat))
