@@ -108,6 +108,9 @@ pub fn legal_picks(flock: [Bird]) -> List<Pick> {
 // The player whose turn it is drafts a bird, which settles at once.
 pub fn Game.draft(edit self, pick: Pick) -> List<Move> {
   require not @turns.is_empty()
+  claim succeeds
+    == ((old @flock).first_where(bird => bird.strength == pick.strength) is some(found)
+      and (found.species is :woodpecker) == (pick.tree is not none))
   claim if fails { identical(self, old self) }
   claim if succeeds { @turns == (old @turns)[1..] }
 
