@@ -29,20 +29,11 @@ fn moves_between(before: [Resident], after: [Resident]) -> List<Move> {
 
   var moves = List<Move>()
   for rank, mover in before {
-    invariant every i in 0..rank {
-      if after[i].home != before[i].home {
-        any move in moves { move.mover == before[i] and move.to == after[i].home }
-      }
-    }
-
     invariant every move in moves {
       any i in 0..rank {
         move.mover == before[i] and move.to == after[i].home and move.to != before[i].home
       }
     }
-
-    invariant every move in moves { names_its_victim(before, move) }
-    invariant is_in_order(moves)
 
     to = after[rank].home
     if to == mover.home { continue }

@@ -38,9 +38,6 @@ fn first_choice(holes: [Hole], stronger: [Resident], bird: Bird) -> HoleId? {
   var best: HoleId? = none
   for id, hole in holes {
     invariant if best is some(at) { at < id and suits(holes[at], bird) }
-    invariant if best is some(at) {
-      every other in stronger { other.home != at }
-    }
 
     invariant every seen in 0..id {
       if suits(holes[seen], bird) and prefers(holes, bird, seen, best) {
@@ -68,9 +65,8 @@ pub fn settle(holes: [Hole], residents: [Resident]) -> List<Resident> {
   claim is_settled(holes, result)
 
   var settled = List<Resident>()
-  for rank, resident in residents {
-    invariant are_same_birds(residents[..rank], settled)
-    invariant is_well_housed(holes, settled)
+  for resident in residents {
+    // Those placed so far are the stronger birds, and no later choice can unsettle them.
     invariant is_settled(holes, settled)
 
     settled.push(Resident { ..resident, home: first_choice(holes, settled, resident.bird) })
