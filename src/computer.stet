@@ -68,8 +68,11 @@ fn Outlook.lead_after(self, pick: Pick, future: Future) -> Int {
   var trees = copy @stand, lead = 0, dealt = 0
   var arrivals = future.this_spring.filter(arrival => arrival.bird != bird)
   arrivals.truncate(@later_picks)
+
+  // allow(slow-guard): The check costs less than the settling that follows it.
   _ = trees.admit(bird, @seat, pick.tree)
   loop {
+    // allow(slow-guard): The check costs less than the settling that follows it.
     for arrival in arrivals { _ = trees.admit(arrival.bird, nobody, arrival.drill_in) }
     for seat in 0..@players {
       lead += trees.fledglings(seat) * if seat == @seat { @players - 1 } else { -1 }
