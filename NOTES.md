@@ -16,3 +16,19 @@ SPEC.md is a short brief, so these were decided here. The owner may want them ot
 5. My score is the fledglings that my birds raised, and the most fledglings wins.
 6. A mistyped line never costs me my turn or changes the game.
 7. Computer players look ahead to what the holes will become, but never see cards that I can't.
+
+## Other rules
+The numbers for each species and tree are in src/birds.stet, and `rules` prints them.
+
+- The deck has 60 cards. Each spring's flock has two for each player and two more, and those that aren't drafted never return.
+- Players pick from the lowest score to the highest, and then back again. Ties are drawn by lot. Nobody may pass.
+- A game starts with two holes for each player and two more. Their widths are fixed, and the seed decides their trees, but for an 8 cm hole in the Old Oak.
+- A tree has room for any number of holes. A woodpecker drills just once, as it arrives, and a stronger one that's waiting may take the hole.
+- A player's birds evict each other like anyone else's.
+- A bird's time runs while it waits. One that widens its hole beyond its own range has to move.
+- A bird moves to a better hole as soon as it can get one, even if nobody has put it out.
+- Moves are told from the strongest bird down, so several chains at the start of a spring may be interleaved.
+- People take the first seats, in the order Red, Blue, Green, Gold.
+- The same seed and the same picks give the same game. The seed is on the first line.
+- Commands ignore case, a blank line is `look`, and a pick may be written `draft 55` or `owl 55`.
+- `quit` or the end of the input stops the game with no winner, and exits with 0. A bad option exits with 2, and input that can't be read with 1. Nothing is saved.
