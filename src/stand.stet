@@ -47,6 +47,7 @@ pub fn Stand.admit(edit self, bird: Bird, owner: Seat, drill_in: Tree? = none) -
   require every resident in @residents { resident.bird.strength != bird.strength }
   claim terminates
   claim @spring == old @spring
+  claim @holes == old @holes + new_holes(bird, drill_in)
   claim chain.is_in_order(result) and chain.follows_every_victim(result)
   claim any rank in 0..=(old @residents).size {
     before = (old @residents)[..rank] + [@newcomer(bird, owner)] + (old @residents)[rank..]
@@ -70,6 +71,7 @@ fn Stand.newcomer(self, bird: Bird, owner: Seat) -> Resident {
 pub fn Stand.pass_year(edit self) -> List<Move> {
   claim terminates
   claim @spring == old @spring + 1
+  claim widened_by_tenants(old @holes, old @residents, @holes)
   claim chain.is_in_order(result) and chain.follows_every_victim(result)
 
   spec staying = (old @residents).filter(resident => resident.last_spring > old @spring)
@@ -81,4 +83,23 @@ pub fn Stand.pass_year(edit self) -> List<Move> {
   @residents.retain(resident => resident.last_spring > @spring)
   @spring += 1
   chain.resettle(@holes, edit @residents)
+}
+
+// The rest of this file states the rules for the claims, apart from the code that follows them.
+
+spec fn new_holes(bird: Bird, drill_in: Tree?) -> [Hole] {
+  tree = drill_in else return []
+  [Hole { tree, width: 3, maker: bird }]
+}
+
+// Each hole gains just what its tenant adds, and an empty one stays as it was.
+spec fn widened_by_tenants(before: [Hole], residents: [Resident], after: [Hole]) -> Bool {
+  after.size == before.size and every id, hole in before {
+    after[id].tree == hole.tree
+      and after[id].maker == hole.maker
+      and (after[id].width == hole.width or any tenant in residents { tenant.home == id })
+      and every tenant in residents {
+        if tenant.home == id { after[id].width == hole.width + tenant.bird.species.widens }
+      }
+  }
 }

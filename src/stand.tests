@@ -39,6 +39,14 @@ test "a wren stays for two springs, and leaves its hole as it found it" {
   expect stand.residents.is_empty() and stand.holes == [hole(:fir, 3), hole(:oak, 9)]
 }
 
+test "a tenant widens its hole in its last winter too, and a waiting bird widens nothing" {
+  var stand = Stand.new([hole(:ash, 4), hole(:fir, 2)])
+  _ = stand.admit(card(20), 0)
+  _ = stand.admit(card(19), 0)
+  for _ in 0..3 { _ = stand.pass_year() }
+  expect stand.residents.is_empty() and stand.holes == [hole(:ash, 7), hole(:fir, 2)]
+}
+
 type Happening = arrival(Card, Tree) | year
 
 test "the tenants are the model's, and replaying the moves leads to them" (
