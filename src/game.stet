@@ -113,6 +113,16 @@ pub fn Game.draft(edit self, pick: Pick) -> List<Move> {
       and (found.species is :woodpecker) == (pick.tree is not none))
   claim if fails { identical(self, old self) }
   claim if succeeds { @turns == (old @turns)[1..] }
+  claim @undealt == old @undealt and @is_over == old @is_over
+
+  // The picked bird, and it alone, leaves the flock and joins the stand as this player's.
+  claim if succeeds {
+    any picked in old @flock {
+      picked.strength == pick.strength
+        and @flock == (old @flock).filter(other => other != picked)
+        and stand.is_arrival(old @stand, @stand, picked, (old @turns)[0], pick.tree, result)
+    }
+  }
 
   bird = pick.bird_in(@flock)
   @flock.retain(other => other != bird)
@@ -129,6 +139,12 @@ pub fn Game.end_spring(edit self) -> List<Move> {
   claim @scores.size == old @scores.size
   claim every seat in 0..@scores.size {
     @scores[seat] == (old @scores)[seat] + raised_by(old @stand, seat)
+  }
+
+  claim if @is_over {
+    @stand == old @stand and result.is_empty()
+  } else {
+    stand.is_winter(old @stand, @stand, result)
   }
 
   for seat, edit score in @scores { score += @stand.fledglings(seat) }

@@ -46,16 +46,11 @@ pub fn Stand.next_width(self, id: HoleId) -> Size {
 pub fn Stand.admit(edit self, bird: Bird, owner: Seat, drill_in: Tree? = none) -> List<Move> {
   require every resident in @residents { resident.bird.strength != bird.strength }
   claim terminates
-  claim @spring == old @spring
-  claim @holes == old @holes + new_holes(bird, drill_in)
-  claim chain.is_in_order(result) and chain.follows_every_victim(result)
-  claim any rank in 0..=(old @residents).size {
-    before = (old @residents)[..rank] + [@newcomer(bird, owner)] + (old @residents)[rank..]
-    nesting.are_same_birds(before, @residents) and chain.is_full_account(before, @residents, result)
-  }
+  claim is_arrival(old self, self, bird, owner, drill_in, result)
 
   rank = @residents.find_where(other => other.bird.strength < bird.strength) else @residents.size
-  @residents.insert(rank, @newcomer(bird, owner))
+  last_spring = @spring + bird.species.springs - 1
+  @residents.insert(rank, Resident { bird, owner, last_spring })
   if drill_in is some(tree) {
     @holes.push(Hole { tree, width: birds.drilled_width, maker: bird })
   }
@@ -63,20 +58,10 @@ pub fn Stand.admit(edit self, bird: Bird, owner: Seat, drill_in: Tree? = none) -
   chain.resettle(@holes, edit @residents)
 }
 
-fn Stand.newcomer(self, bird: Bird, owner: Seat) -> Resident {
-  Resident { bird, owner, last_spring: @spring + bird.species.springs - 1 }
-}
-
 // Tenants widen their holes, birds whose time is up leave, and the rest settle again.
 pub fn Stand.pass_year(edit self) -> List<Move> {
   claim terminates
-  claim @spring == old @spring + 1
-  claim widened_by_tenants(old @holes, old @residents, @holes)
-  claim chain.is_in_order(result) and chain.follows_every_victim(result)
-
-  spec staying = (old @residents).filter(resident => resident.last_spring > old @spring)
-  claim nesting.are_same_birds(staying, @residents)
-  claim chain.is_full_account(staying, @residents, result)
+  claim is_winter(old self, self, result)
 
   widths = List.filled_by(@holes.size, id => @next_width(id))
   for id, edit hole in @holes { hole.width = widths[id] }
@@ -86,6 +71,42 @@ pub fn Stand.pass_year(edit self) -> List<Move> {
 }
 
 // The rest of this file states the rules for the claims, apart from the code that follows them.
+
+// This bird and no other has joined, it has drilled if it was given a tree, and `moves` tells all
+// that came of it.
+pub spec fn is_arrival(
+  before: Stand,
+  after: Stand,
+  bird: Bird,
+  owner: Seat,
+  drill_in: Tree?,
+  moves: [Move],
+) -> Bool {
+  last_spring = before.spring + bird.species.springs - 1
+  after.spring == before.spring
+    and after.holes == before.holes + new_holes(bird, drill_in)
+    and any rank in 0..=before.residents.size {
+      newcomer = Resident { bird, owner, last_spring, home: none }
+      joined = before.residents[..rank] + [newcomer] + before.residents[rank..]
+      is_told_in_full(joined, after.residents, moves)
+    }
+}
+
+// The holes have been widened, just the birds whose time was up have left, and `moves` tells all
+// that came of it.
+pub spec fn is_winter(before: Stand, after: Stand, moves: [Move]) -> Bool {
+  staying = before.residents.filter(resident => resident.last_spring > before.spring)
+  after.spring == before.spring + 1
+    and widened_by_tenants(before.holes, before.residents, after.holes)
+    and is_told_in_full(staying, after.residents, moves)
+}
+
+spec fn is_told_in_full(before: [Resident], after: [Resident], moves: [Move]) -> Bool {
+  nesting.are_same_birds(before, after)
+    and chain.is_full_account(before, after, moves)
+    and chain.is_in_order(moves)
+    and chain.follows_every_victim(moves)
+}
 
 spec fn new_holes(bird: Bird, drill_in: Tree?) -> [Hole] {
   tree = drill_in else return []
