@@ -47,10 +47,18 @@ pub fn Bird.drills(self) -> Bool { @species is :woodpecker }
 
 // Returns every card, from the weakest to the strongest.
 pub fn deck() -> List<Bird> {
+  claim result.size == 60 and is_weakest_first(result)
+
   var cards = List<Bird>()
   for species in Species.all {
     for _ in 0..species.cards { cards.push(Bird { species, strength: cards.size + 1 }) }
   }
 
   cards
+}
+
+pub spec fn is_weakest_first(cards: [Bird]) -> Bool {
+  every j in 0..cards.size {
+    every i in 0..j { cards[i].strength < cards[j].strength }
+  }
 }

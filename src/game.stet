@@ -34,25 +34,28 @@ pub type Game {
   pub readonly is_over: Bool,
   rng: random.Rng,
 }
+  claim are_all_different(@stand, @flock, @undealt)
+  claim 2 <= @scores.size <= 4 and 1 <= @stand.spring <= springs
+  claim every seat in @turns { seat < @scores.size }
+
+  // No flock runs out, and the deck has a full one for each spring to come.
+  claim @flock.size == @turns.size + spare_birds
+  claim @undealt.size >= (springs - @stand.spring) * flock_size(@scores.size)
   claim every method { stand.only_widened((old self).stand.holes, @stand.holes) }
   claim every method except [end_spring] { @scores == (old self).scores }
 
 pub fn Game.new(players: PlayerCount, seed: u64) -> Game {
   claim result.scores.size == players and every score in result.scores { score == 0 }
+  claim result.stand.spring == 1 and result.stand.residents.is_empty() and not result.is_over
+  claim is_fair_order(result.scores, result.turns)
+  claim is_dealt(birds.deck(), result.flock, result.undealt)
 
-  var rng = random.new(seed)
-  var game = Game {
-    stand: Stand.new(starting_holes(players, edit rng)),
-    scores: List.filled(players, 0),
-    flock: [],
-    turns: [],
-    undealt: birds.deck(),
-    is_over: false,
-    rng,
-  }
-
-  game.deal()
-  game
+  var rng = random.new(seed), undealt = birds.deck()
+  trees = Stand.new(starting_holes(players, edit rng))
+  scores: List<Size> = List.filled(players, 0)
+  turns = order_of_picks(scores, edit rng)
+  flock = deal(edit undealt, turns.size + spare_birds, edit rng)
+  Game { stand: trees, scores, flock, turns, undealt, is_over: false, rng }
 }
 
 fn starting_holes(players: PlayerCount, edit rng: random.Rng) -> List<Hole> {
@@ -66,16 +69,28 @@ fn starting_holes(players: PlayerCount, edit rng: random.Rng) -> List<Hole> {
   holes
 }
 
-// Turns up a flock. Whoever trails picks first and last, and ties are drawn by lot.
-fn Game.deal(edit self) {
-  claim @stand == old @stand and @is_over == old @is_over
+// Whoever trails picks first and last, and ties are drawn by lot.
+fn order_of_picks(scores: [Size], edit rng: random.Rng) -> List<Seat> {
+  claim is_fair_order(scores, result)
 
-  var order: List<Seat> = List.filled_by(@scores.size, seat => seat)
-  @rng.shuffle(edit order)
-  order.sort_by(seat => @scores[seat])
-  @turns = order + order.reversed()
-  @flock = @rng.sample(@undealt, @turns.size + spare_birds).sorted_by(bird => -bird.strength)
-  @undealt.retain(bird => not @flock.has(bird))
+  var order: List<Seat> = List.filled_by(scores.size, seat => seat)
+  rng.shuffle(edit order)
+  order.sort_by(seat => scores[seat])
+  order + order.reversed()
+}
+
+// Takes a flock out of the deck, and returns it from the strongest bird down.
+fn deal(edit undealt: List<Bird>, count: Size, edit rng: random.Rng) -> List<Bird> {
+  proved require birds.is_weakest_first(undealt), count <= undealt.size
+  claim result.size == count and undealt.size >= old undealt.size - count
+  claim is_dealt(old undealt, result, undealt)
+
+  flock = rng.sample(undealt, count).sorted_by(bird => -bird.strength)
+
+  // No card is in the deck twice, so it loses no more cards than the flock has.
+  proof pigeonhole(undealt.filter(bird => flock.has(bird)), bird => bird, flock)
+  undealt.retain(bird => not flock.has(bird))
+  flock
 }
 
 pub fn Game.phase(self) -> Phase {
@@ -145,6 +160,8 @@ pub fn Game.end_spring(edit self) -> List<Move> {
     @stand == old @stand and result.is_empty()
   } else {
     stand.is_winter(old @stand, @stand, result)
+      and is_fair_order(@scores, @turns)
+      and is_dealt(old @undealt, @flock, @undealt)
   }
 
   for seat, edit score in @scores { score += @stand.fledglings(seat) }
@@ -154,18 +171,9 @@ pub fn Game.end_spring(edit self) -> List<Move> {
   }
 
   moves = @stand.pass_year()
-  @deal()
+  @turns = order_of_picks(@scores, edit @rng)
+  @flock = deal(edit @undealt, @turns.size + spare_birds, edit @rng)
   moves
-}
-
-spec fn raised_by(trees: Stand, seat: Int) -> Int {
-  trees.residents.sum(resident => {
-    if resident.owner == seat and resident.home is some(id) and id < trees.holes.size {
-      trees.holes[id].brood(resident.bird)
-    } else {
-      0
-    }
-  })
 }
 
 pub fn Game.leaders(self) -> List<Seat> {
@@ -181,4 +189,45 @@ pub fn Game.leaders(self) -> List<Seat> {
   }
 
   seats
+}
+
+// The rest of this file states the rules for the claims, apart from the code that follows them.
+
+spec fn raised_by(trees: Stand, seat: Int) -> Int {
+  trees.residents.sum(resident => {
+    if resident.owner == seat and resident.home is some(id) and id < trees.holes.size {
+      trees.holes[id].brood(resident.bird)
+    } else {
+      0
+    }
+  })
+}
+
+spec fn flock_size(players: Int) -> Int { 2 * players + 2 }
+
+// Each player picks once from the lowest score to the highest, and once on the way back.
+spec fn is_fair_order(scores: [Size], turns: [Seat]) -> Bool {
+  players = scores.size
+  turns.size == 2 * players and every seat in turns { seat < players } and every j in 0..players {
+    turns[2 * players - 1 - j] == turns[j] and every i in 0..j {
+      turns[i] != turns[j] and scores[turns[i]] <= scores[turns[j]]
+    }
+  }
+}
+
+// The flock came from the deck, which lost no other card and kept its order.
+spec fn is_dealt(before: [Bird], flock: [Bird], after: [Bird]) -> Bool {
+  flock.all_distinct(bird => bird.strength)
+    and every bird in flock { before.has(bird) }
+    and after == before.filter(bird => not flock.has(bird))
+}
+
+// No two birds are equally strong, whether they're in the stand, the flock or the deck.
+pub spec fn are_all_different(trees: Stand, flock: [Bird], undealt: [Bird]) -> Bool {
+  flock.all_distinct(bird => bird.strength)
+    and birds.is_weakest_first(undealt)
+    and every bird in flock { stand.is_new_to(trees, bird) }
+    and every card in undealt {
+      stand.is_new_to(trees, card) and every bird in flock { bird.strength != card.strength }
+    }
 }

@@ -24,10 +24,14 @@ test "a game starts with a hole in every tree, and one for an owl in the Old Oak
 }
 
 test "whoever trails picks first and last" {
-  var game = Game.new(3, 1)
-  game.scores = [9, 20, 4]
-  game.deal()
-  expect game.turns == [2, 0, 1, 1, 0, 2]
+  var rng = random.new(1)
+  expect order_of_picks([9, 20, 4], edit rng) == [2, 0, 1, 1, 0, 2]
+}
+
+test "a tie for the first pick may go either way" {
+  var rng = random.new(1), orders = Set<List<Seat>>()
+  for _ in 0..20 { orders.add(order_of_picks([4, 9, 4], edit rng)) }
+  expect orders.keys().sorted() == [[0, 2, 1, 1, 2, 0], [2, 0, 1, 1, 0, 2]]
 }
 
 test "a tie for the lead is shared" {

@@ -72,6 +72,10 @@ pub fn Stand.pass_year(edit self) -> List<Move> {
 
 // The rest of this file states the rules for the claims, apart from the code that follows them.
 
+pub spec fn is_new_to(trees: Stand, bird: Bird) -> Bool {
+  every resident in trees.residents { resident.bird.strength != bird.strength }
+}
+
 // This bird and no other has joined, it has drilled if it was given a tree, and `moves` tells all
 // that came of it.
 pub spec fn is_arrival(
