@@ -49,10 +49,10 @@ pub fn holes(trees: Stand) -> List<Text> {
 
 // Says what would become of a bird that arrived now.
 fn prospect(trees: Stand, bird: Bird, seat: Seat) -> Text {
+  proved require stand.is_new_to(trees, bird)
+
   // The tree doesn't affect who gets a new hole, so any will do to find out.
   var tried = copy trees
-
-  // allow(slow-guard): The stand never has more than a few dozen birds to check.
   moves = tried.admit(bird, seat, if bird.drills() { Tree.oak } else { none })
   to = moves.first_where(move => move.mover.bird == bird)?.to else {
     return if bird.drills() { "loses its new hole, and waits" } else { "waits for a hole" }
@@ -69,6 +69,8 @@ fn prospect(trees: Stand, bird: Bird, seat: Seat) -> Text {
 }
 
 fn flock(trees: Stand, offered: [Bird], seat: Seat) -> List<Text> {
+  proved require every bird in offered { stand.is_new_to(trees, bird) }
+
   var rows: List<List<Text>> = [["Flock", "Needs", "If you draft it now"]]
   for bird in offered {
     needs = "{bird.species.narrowest}-{bird.species.widest} cm"

@@ -10,7 +10,7 @@ import ./stand { Stand }
 const future_count = 16
 
 // What every player can see. The computer plans from this alone, so it can't know the next flock.
-pub data Outlook {
+pub type Outlook {
   stand: Stand,
   flock: List<Bird>,
   undealt: List<Bird>,
@@ -18,6 +18,8 @@ pub data Outlook {
   players: Size,
   later_picks: Size,  // how many birds will be drafted after this one, this spring
 }
+  claim game.are_all_different(@stand, @flock, @undealt)
+  claim not @flock.is_empty()
 
 pub fn Outlook.of(current: Game) -> Outlook {
   require not current.turns.is_empty()
@@ -38,6 +40,9 @@ data Arrival { bird: Bird, drill_in: Tree? }
 data Future { this_spring: List<Arrival>, later: List<Arrival> }
 
 fn shuffled_arrivals(cards: [Bird], edit rng: random.Rng) -> List<Arrival> {
+  proved require cards.all_distinct(bird => bird.strength)
+  claim are_drawn_from(cards, result)
+
   var arrivals = List<Arrival>()
   for bird in rng.sample(cards, cards.size) {
     arrivals.push(Arrival {
@@ -51,6 +56,8 @@ fn shuffled_arrivals(cards: [Bird], edit rng: random.Rng) -> List<Arrival> {
 
 // The same position always gives the same futures, so asking for a hint changes nothing.
 fn Outlook.futures(self) -> List<Future> {
+  claim every future in result { is_possible(self, future) }
+
   var rng = random.stream(@stand.spring, @later_picks), futures = List<Future>()
   for _ in 0..future_count {
     this_spring = shuffled_arrivals(@flock, edit rng)
@@ -62,6 +69,8 @@ fn Outlook.futures(self) -> List<Future> {
 
 // Returns how far the pick puts this player ahead of the others, in all the springs that are left.
 fn Outlook.lead_after(self, pick: Pick, future: Future) -> Int {
+  proved require is_possible(self, future)
+
   // Guessed birds drill, widen and evict, but they belong to an empty seat and score for nobody.
   nobody = @players
   bird = pick.bird_in(@flock) catch _ { panic("only legal picks are tried") }
@@ -69,11 +78,16 @@ fn Outlook.lead_after(self, pick: Pick, future: Future) -> Int {
   var arrivals = future.this_spring.filter(arrival => arrival.bird != bird)
   arrivals.truncate(@later_picks)
 
-  // allow(slow-guard): The check costs less than the settling that follows it.
   _ = trees.admit(bird, @seat, pick.tree)
   loop {
-    // allow(slow-guard): The check costs less than the settling that follows it.
-    for arrival in arrivals { _ = trees.admit(arrival.bird, nobody, arrival.drill_in) }
+    invariant dealt <= future.later.size and can_arrive(trees, arrivals, future.later[dealt..])
+
+    for at, arrival in arrivals {
+      invariant can_arrive(trees, arrivals[at..], future.later[dealt..])
+
+      _ = trees.admit(arrival.bird, nobody, arrival.drill_in)
+    }
+
     for seat in 0..@players {
       lead += trees.fledglings(seat) * if seat == @seat { @players - 1 } else { -1 }
     }
@@ -89,4 +103,26 @@ pub fn Outlook.best_pick(self) -> Pick uses nothing {
   futures = @futures()
   game.legal_picks(@flock).max_by(pick => futures.sum(future => @lead_after(pick, future)))
     else panic("a flock always has birds to spare")
+}
+
+// The rest of this file is for the claims.
+
+spec fn are_drawn_from(cards: [Bird], arrivals: [Arrival]) -> Bool {
+  arrivals.all_distinct(arrival => arrival.bird.strength)
+    and every arrival in arrivals { cards.has(arrival.bird) }
+}
+
+spec fn is_possible(outlook: Outlook, future: Future) -> Bool {
+  are_drawn_from(outlook.flock, future.this_spring)
+    and are_drawn_from(outlook.undealt, future.later)
+}
+
+// None of the birds that are still to come is as strong as another, or as one in the stand.
+spec fn can_arrive(trees: Stand, soon: [Arrival], later: [Arrival]) -> Bool {
+  soon.all_distinct(arrival => arrival.bird.strength)
+    and every arrival in soon { stand.is_new_to(trees, arrival.bird) }
+    and every arrival in later {
+      stand.is_new_to(trees, arrival.bird)
+        and every other in soon { other.bird.strength != arrival.bird.strength }
+    }
 }

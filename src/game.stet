@@ -141,8 +141,6 @@ pub fn Game.draft(edit self, pick: Pick) -> List<Move> {
 
   bird = pick.bird_in(@flock)
   @flock.retain(other => other != bird)
-
-  // allow(slow-guard): The stand never has more than a few dozen birds to check.
   @stand.admit(bird, @turns.remove(0), pick.tree)
 }
 

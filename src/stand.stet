@@ -44,7 +44,7 @@ pub fn Stand.next_width(self, id: HoleId) -> Size {
 
 // A bird arrives, drills a hole if it's given a tree, and everyone settles.
 pub fn Stand.admit(edit self, bird: Bird, owner: Seat, drill_in: Tree? = none) -> List<Move> {
-  require every resident in @residents { resident.bird.strength != bird.strength }
+  proved require is_new_to(self, bird)
   claim terminates
   claim is_arrival(old self, self, bird, owner, drill_in, result)
 
