@@ -1,6 +1,10 @@
 // The birds and the trees: every number that's printed on a card.
 
-pub type Brood = Int where 1 <= it <= 9
+pub const deck_size = 60
+pub const largest_brood = 9
+
+pub type Strength = Int where 1 <= it <= deck_size
+pub type Brood = Int where 1 <= it <= largest_brood
 
 // A woodpecker raises `own_hole_brood` in the hole that it drilled. That's highest in the trees
 // that starlings like, so the choice is between a large brood and a safe one.
@@ -41,13 +45,13 @@ pub table brood(species: Species, tree: Tree) -> Brood {
 pub const drilled_width = 3
 
 // No two cards have the same strength, so players name a bird by it.
-pub data Bird { species: Species, strength: Int }
+pub data Bird { species: Species, strength: Strength }
 
 pub fn Bird.drills(self) -> Bool { @species is :woodpecker }
 
 // Returns every card, from the weakest to the strongest.
 pub fn deck() -> List<Bird> {
-  claim result.size == 60 and is_weakest_first(result)
+  claim result.size == deck_size and is_weakest_first(result)
 
   var cards = List<Bird>()
   for species in Species.all {

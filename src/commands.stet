@@ -10,7 +10,7 @@ fn parse_pick(words: [Text]) -> Pick? {
     pick = try parse_number_and_tree(words[1..])
 
     // A slip in the number mustn't draft another kind of bird than the one that was named.
-    is_match = birds.deck().has(birds.Bird { species, strength: pick.strength })
+    is_match = birds.deck().any(bird => bird.species == species and bird.strength == pick.strength)
     return if is_match { pick } else { none }
   }
 

@@ -7,7 +7,7 @@ test "a pick is a number, and perhaps a tree" {
 test "a species may be named, if it's the right one" {
   expect parse("owl 55") == :draft(Pick { strength: 55 })
   expect parse("try woodpecker 23 elm") == :preview(Pick { strength: 23, tree: :elm })
-  expect parse("owl 5") is none
+  expect parse(each("owl 5", "owl 61", "wren 0", "wren -1")) is none
 }
 
 test "the other commands are single words" {

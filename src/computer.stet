@@ -1,5 +1,7 @@
 // The computer player. It tries each pick, and runs the stand forward to the end of the game, so a
 // bird is worth whatever the holes will have become in each spring that it's there.
+must not panic
+
 import random
 import ./birds { Bird, Tree }
 import ./game { Game, Pick }
@@ -15,11 +17,11 @@ pub type Outlook {
   flock: List<Bird>,
   undealt: List<Bird>,
   seat: Seat,
-  players: Size,
+  players: game.PlayerCount,
   later_picks: Size,  // how many birds will be drafted after this one, this spring
 }
   claim game.are_all_different(@stand, @flock, @undealt)
-  claim not @flock.is_empty()
+  claim not @flock.is_empty() and 1 <= @stand.spring <= game.springs and @seat < @players
 
 pub fn Outlook.of(current: Game) -> Outlook {
   require not current.turns.is_empty()
@@ -56,6 +58,7 @@ fn shuffled_arrivals(cards: [Bird], edit rng: random.Rng) -> List<Arrival> {
 
 // The same position always gives the same futures, so asking for a hint changes nothing.
 fn Outlook.futures(self) -> List<Future> {
+  claim result.size == future_count
   claim every future in result { is_possible(self, future) }
 
   var rng = random.stream(@stand.spring, @later_picks), futures = List<Future>()
@@ -67,9 +70,25 @@ fn Outlook.futures(self) -> List<Future> {
   futures
 }
 
+// Returns how much this player gains on the others in one summer, added up over all of them.
+fn Outlook.summer_lead(self, trees: Stand) -> Int {
+  claim result.abs() <= most_lead
+
+  var lead = 0
+  for seat in 0..@players {
+    invariant -seat * stand.most_fledglings <= lead <= if seat > @seat { most_lead } else { 0 }
+
+    lead += trees.fledglings(seat) * if seat == @seat { @players - 1 } else { -1 }
+  }
+
+  lead
+}
+
 // Returns how far the pick puts this player ahead of the others, in all the springs that are left.
 fn Outlook.lead_after(self, pick: Pick, future: Future) -> Int {
   proved require is_possible(self, future)
+  proved require any bird in @flock { game.is_pick_of(pick, bird) }
+  claim result.abs() <= most_lead * game.springs
 
   // Guessed birds drill, widen and evict, but they belong to an empty seat and score for nobody.
   nobody = @players
@@ -80,6 +99,7 @@ fn Outlook.lead_after(self, pick: Pick, future: Future) -> Int {
 
   _ = trees.admit(bird, @seat, pick.tree)
   loop {
+    invariant trees.spring <= game.springs and lead.abs() <= most_lead * (trees.spring - 1)
     invariant dealt <= future.later.size and can_arrive(trees, arrivals, future.later[dealt..])
 
     for at, arrival in arrivals {
@@ -88,10 +108,7 @@ fn Outlook.lead_after(self, pick: Pick, future: Future) -> Int {
       _ = trees.admit(arrival.bird, nobody, arrival.drill_in)
     }
 
-    for seat in 0..@players {
-      lead += trees.fledglings(seat) * if seat == @seat { @players - 1 } else { -1 }
-    }
-
+    lead += @summer_lead(trees)
     if trees.spring >= game.springs { return lead }
     _ = trees.pass_year()
     arrivals = copy future.later[dealt..].first_items(game.picks_each * @players)
@@ -100,12 +117,18 @@ fn Outlook.lead_after(self, pick: Pick, future: Future) -> Int {
 }
 
 pub fn Outlook.best_pick(self) -> Pick uses nothing {
+  claim terminates
+  claim any bird in @flock { game.is_pick_of(result, bird) }
+
   futures = @futures()
   game.legal_picks(@flock).max_by(pick => futures.sum(future => @lead_after(pick, future)))
     else panic("a flock always has birds to spare")
 }
 
 // The rest of this file is for the claims.
+
+// One player's fledglings count once against each rival, and there are at most three.
+const most_lead = 3 * stand.most_fledglings
 
 spec fn are_drawn_from(cards: [Bird], arrivals: [Arrival]) -> Bool {
   arrivals.all_distinct(arrival => arrival.bird.strength)

@@ -1,4 +1,6 @@
 // The draft, the springs and the score.
+must not panic
+
 import random
 import ./birds { Bird, Tree }
 import ./chain { Move }
@@ -37,6 +39,9 @@ pub type Game {
   claim are_all_different(@stand, @flock, @undealt)
   claim 2 <= @scores.size <= 4 and 1 <= @stand.spring <= springs
   claim every seat in @turns { seat < @scores.size }
+  claim every score in @scores {
+    score <= stand.most_fledglings * if @is_over { springs } else { @stand.spring - 1 }
+  }
 
   // No flock runs out, and the deck has a full one for each spring to come.
   claim @flock.size == @turns.size + spare_birds
@@ -88,7 +93,12 @@ fn deal(edit undealt: List<Bird>, count: Size, edit rng: random.Rng) -> List<Bir
   flock = rng.sample(undealt, count).sorted_by(bird => -bird.strength)
 
   // No card is in the deck twice, so it loses no more cards than the flock has.
-  proof pigeonhole(undealt.filter(bird => flock.has(bird)), bird => bird, flock)
+  prove undealt.count(bird => flock.has(bird)) <= count by {
+    pigeonhole(undealt.filter(bird => flock.has(bird)), bird => bird, flock)
+  }
+
+  prove undealt.count(bird => flock.has(bird)) + undealt.count(bird => not flock.has(bird))
+    == undealt.size
   undealt.retain(bird => not flock.has(bird))
   flock
 }
@@ -108,6 +118,12 @@ pub fn Pick.bird_in(self, flock: [Bird]) -> Bird {
 }
 
 pub fn legal_picks(flock: [Bird]) -> List<Pick> {
+  claim every pick in result {
+    any bird in flock { is_pick_of(pick, bird) }
+  }
+
+  claim result.size >= flock.size
+
   var picks = List<Pick>()
   for bird in flock {
     if bird.drills() {
@@ -199,6 +215,10 @@ spec fn raised_by(trees: Stand, seat: Int) -> Int {
       0
     }
   })
+}
+
+pub spec fn is_pick_of(pick: Pick, bird: Bird) -> Bool {
+  pick.strength == bird.strength and (bird.species is :woodpecker) == (pick.tree is not none)
 }
 
 spec fn flock_size(players: Int) -> Int { 2 * players + 2 }

@@ -3,6 +3,9 @@ import ./birds { Bird, Tree }
 import ./chain { Move }
 import ./nesting { Hole, HoleId, Resident, Seat }
 
+// No player can raise more than this in one summer.
+pub const most_fledglings = birds.deck_size * birds.largest_brood
+
 pub type Stand {
   pub readonly spring: Size = 1,
   pub readonly holes: List<Hole>,
@@ -28,10 +31,16 @@ pub fn Stand.tenant(self, id: HoleId) -> Resident? {
 
 // Returns what the bird will raise this summer, if it isn't moved first.
 pub fn Stand.brood(self, resident: Resident) -> Size {
+  proved require @residents.has(resident)
+
   if resident.home is some(id) { @holes[id].brood(resident.bird) } else { 0 }
 }
 
 pub fn Stand.fledglings(self, owner: Seat) -> Size {
+  claim result <= most_fledglings
+
+  // No two birds are equally strong, so there are no more birds than strengths.
+  proof pigeonhole_in_range(@residents, resident => resident.bird.strength, 1, birds.deck_size + 1)
   @residents.sum(resident => if resident.owner == owner { @brood(resident) } else { 0 })
 }
 
@@ -60,6 +69,7 @@ pub fn Stand.admit(edit self, bird: Bird, owner: Seat, drill_in: Tree? = none) -
 
 // Tenants widen their holes, birds whose time is up leave, and the rest settle again.
 pub fn Stand.pass_year(edit self) -> List<Move> {
+  proved require @spring < Size.largest()
   claim terminates
   claim is_winter(old self, self, result)
 
