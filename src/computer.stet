@@ -12,7 +12,7 @@ import ./stand { Stand }
 const future_count = 16
 
 // What every player can see. The computer plans from this alone, so it can't know the next flock.
-pub type Outlook {
+type Outlook {
   stand: Stand,
   flock: List<Bird>,
   undealt: List<Bird>,
@@ -23,7 +23,7 @@ pub type Outlook {
   claim game.are_all_different(@stand, @flock, @undealt)
   claim not @flock.is_empty() and 1 <= @stand.spring <= game.springs and @seat < @players
 
-pub fn Outlook.of(current: Game) -> Outlook {
+fn Outlook.of(current: Game) -> Outlook {
   require not current.turns.is_empty()
 
   Outlook {
@@ -116,13 +116,34 @@ fn Outlook.lead_after(self, pick: Pick, future: Future) -> Int {
   }
 }
 
-pub fn Outlook.best_pick(self) -> Pick uses nothing {
+fn Outlook.best_pick(self) -> Pick {
   claim terminates
   claim any bird in @flock { game.is_pick_of(result, bird) }
 
   futures = @futures()
   game.legal_picks(@flock).max_by(pick => futures.sum(future => @lead_after(pick, future)))
     else panic("a flock always has birds to spare")
+}
+
+// Returns the pick for the player whose turn it is.
+pub fn choose(current: Game) -> Pick uses nothing {
+  require not current.turns.is_empty()
+  claim terminates
+  claim any bird in current.flock { game.is_pick_of(result, bird) }
+
+  Outlook.of(current).best_pick()
+}
+
+// Two games that look the same get the same pick, whichever flocks they'll go on to deal. A person
+// who counts the cards knows which are left, but nothing about their order.
+pub proof fn sees_no_hidden_card(one: Game, other: Game) {
+  require not one.turns.is_empty() and one.turns == other.turns and one.scores == other.scores
+  require one.stand == other.stand and one.flock == other.flock
+  require one.undealt.all(card => other.undealt.has(card))
+  require other.undealt.all(card => one.undealt.has(card))
+  claim choose(one) == choose(other)
+
+  same_members_sorted(one.undealt, other.undealt, (a, b) => a.strength < b.strength)
 }
 
 // The rest of this file is for the claims.

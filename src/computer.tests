@@ -47,6 +47,29 @@ test "it would rather evict a rival's bird than its own" {
   }
 }
 
+test "it knows just what a person who counts the cards would" {
+  players = each(2..5)
+  var current = Game.new(players, 11), seen = Set<Bird>()
+  while not current.is_over {
+    seen.extend(current.flock)
+    while current.phase() is :draft(seat) {
+      counted = Outlook {
+        stand: current.stand,
+        flock: current.flock,
+        undealt: birds.deck().filter(bird => not seen.has(bird)),
+        seat,
+        players,
+        later_picks: current.turns.size - 1,
+      }
+
+      expect Outlook.of(current) == counted
+      _ = current.draft(game.legal_picks(current.flock)[0])
+    }
+
+    _ = current.end_spring()
+  }
+}
+
 // The pick that does the most for this summer's lead, in a game for two.
 fn shortsighted_pick(current: Game, seat: Seat) -> Pick {
   game.legal_picks(current.flock).max_by(pick => {
@@ -63,7 +86,7 @@ test "it usually beats a player who only thinks of this summer" {
     var current = Game.new(2, u64(seed))
     loop {
       _ = match current.phase() {
-        :draft(0) => current.draft(Outlook.of(current).best_pick())
+        :draft(0) => current.draft(choose(current))
         :draft(seat) => current.draft(shortsighted_pick(current, seat))
         :summer => current.end_spring()
         :over => break

@@ -2,7 +2,7 @@
 import io
 import ./board
 import ./commands
-import ./computer { Outlook }
+import ./computer
 import ./game { Game, Pick, Refusal }
 import ./guide
 import ./names
@@ -53,9 +53,8 @@ fn ask(current: Game, seat: Seat, edit input: io.Reader) -> Pick? {
           return pick
         }
         :preview(pick) => preview(current, seat, pick)
-        :hint => Console.print(
-          "A computer would type \"{commands.spell(Outlook.of(current).best_pick())}\"."
-        )
+        :hint =>
+          Console.print("A computer would type \"{commands.spell(computer.choose(current))}\".")
         :look => say(board.for_turn(current, seat))
         :rules => Console.print(guide.rules())
         :help => Console.print(guide.help)
@@ -89,6 +88,11 @@ fn welcome(players: Size, humans: Size) {
 
 // People have the first `humans` seats, and computers the rest.
 pub fn play(take start: Game, humans: Size) {
+  // A computer's seat gets no pick but the one that's proved to see no hidden card.
+  claim before draft(position, seat, pick, _) {
+    if seat >= humans { pick == computer.choose(position) }
+  }
+
   var current = start, input = io.stdin()
   welcome(current.scores.size, humans)
   say(story.spring(current, []))
@@ -96,7 +100,7 @@ pub fn play(take start: Game, humans: Size) {
     match current.phase() {
       :draft(seat) => {
         pick = if seat >= humans {
-          Outlook.of(current).best_pick()
+          computer.choose(current)
         } else {
           ask(current, seat, edit input) else {
             Console.print("The game is left unfinished.")
