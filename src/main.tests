@@ -95,6 +95,10 @@ test "four people can play to the end" with scenarios {
 }
 
 test "what's printed keeps the rules, at every size of table" with scenarios {
-  arguments = "--players {each(2..5)} --humans {each(0..3)} --seed {each(1..3)}"
-  with_tool(() => referee.check_whole_game(run_command(arguments, input: every_pick(24)).stdout))
+  players = each(2..5)
+  arguments = "--players {players} --humans {each(0..3)} --seed {each(1..3)}"
+  with_tool(() => {
+    printed = run_command(arguments, input: every_pick(24)).stdout
+    expect referee.check_whole_game(printed, players) succeeds
+  })
 }

@@ -1,121 +1,179 @@
-// Follows a game from its printed lines alone, as a player would, and checks the rules on them. It
-// has its own copy of the numbers, and calls none of the game's code.
+// Follows a game from its printed lines alone, as a player would. It takes the cards, the picks and
+// the lots on trust, and works out for itself what else has to be printed.
+import ./grove { Grove, SeenHole }
 
-data SeenHole { width: Int, tenant: Int? }
-data SeenBird { owner: Text, species: Text }
+// What was printed, and what should have been.
+pub data Foul { told: List<Text>, expected: List<Text> }
 
-// Birds are known by their strength, and holes by their name.
+const colors: List<Text> = ["Red", "Blue", "Green", "Gold"]
+
 type Referee {
-  holes: Map<Text, SeenHole> = Map(),
-  birds: Map<Int, SeenBird> = Map(),
-  drilled: Map<Int, Text> = Map(),
-  scores: Map<Text, Int> = Map(),
-  evicted: Set<Int> = Set(),  // those whose next move hasn't been told yet
-  newest: Int = 0,
+  stand: Grove,
+  scores: Map<Text, Int>,
+  turns: List<Text> = [],        // who is still to pick this spring
+  flock: List<Int>? = none,      // what's left of it, once it has been shown
+  dealt: Set<Int> = Set(),       // every card that has been seen
+  is_board_shown: Bool = false,  // since the stand last changed
   summers: Int = 0,
+}
+
+fn compare(told: [Text], expected: [Text]) {
+  if told != expected { fail Foul { told, expected } }
+}
+
+fn insist(is_kept: Bool, told: [Text], rule: Str) {
+  if not is_kept { fail Foul { told, expected: [rule] } }
+}
+
+fn words_of(line: Str) -> List<Text> {
+  line.replace(",", "").replace(".", "").words().map(word => copy word)
 }
 
 fn number(word: Str) -> Int { word.to_int() else panic("{word} isn't a number") }
 
-fn is_hole(word: Str) -> Bool {
-  word.size > 3 and ["oak", "ash", "elm", "fir"].any(tree => word.starts_with(tree))
+// Splits the game at its blank lines, and leaves one space between words.
+fn paragraphs(printed: Str) -> List<List<Text>> {
+  lines: List<Text> = printed.lines().map(line => line.words().list().join(" "))
+  start = lines.find("=== Spring 1 of 6 ===") else lines.size
+  lines[start..].split_where(line => line.is_empty()).map(part => copy part)
 }
 
-fn Referee.home(self, bird: Int) -> Text? {
-  @holes.keys().first_where(name => @holes[name].tenant == bird)
-}
+// Reads the starting holes off the first board. It doesn't give their ages, but their widths come
+// in a fixed order, and after the Old Oak's first hole, every tree gets one before any gets
+// another.
+fn starting_holes(game: [List<Text>], players: Int) -> List<SeenHole> {
+  board = game.first_where(told => told.first() is some(line) and line.starts_with("Hole "))
+    else fail Foul { told: [], expected: ["a board"] }
+  var shown = board[1..].map(words_of)
+    .filter(row => row[0] != "-")
+    .map(row => SeenHole { name: row[0], width: number(row[2]) })
+  shown.sort_by(hole => number(hole.name[3..]) - if hole.name.starts_with("oak") { 1 } else { 0 })
 
-// Returns 0 if the hole doesn't fit.
-fn Referee.brood(self, bird: Int, hole: Str) -> Int {
-  (narrowest, widest, by_tree) = match @birds[bird].species {
-    "wren" => (2, 4, [5, 6, 7, 4])
-    "woodpecker" => (3, 6, [2, 2, 2, 2])
-    "starling" => (4, 8, [4, 5, 3, 2])
-    else => (7, 12, [4, 1, 2, 3])
+  var holes = List<SeenHole>()
+  for width in [8, 3, 5, 4, 2, 6, 3, 7, 4, 2][..2 * players + 2] {
+    at = shown.find_where(hole => hole.width == width and not is_drilled(game, hole.name))
+      else fail Foul { told: board, expected: ["a hole of {width} cm"] }
+    holes.push(shown.remove(at))
   }
 
-  if not (narrowest <= @holes[hole].width <= widest) { return 0 }
-  tree = ["oak", "ash", "elm", "fir"].find(hole[..3]) else panic("{hole} is in no tree")
-  if @drilled.get(bird) == hole { [5, 6, 4, 3][tree] } else { by_tree[tree] }
+  holes
 }
 
-fn Referee.vacate(edit self, bird: Int) {
-  if @home(bird) is some(name) { @holes[name].tenant = none }
+fn is_drilled(game: [List<Text>], hole: Str) -> Bool {
+  game.any(told => told.size > 1 and told[1].starts_with("It drills {hole},"))
 }
 
-// Reads a line such as "2. Red's owl 54, put out of elm1, takes elm2 from Green's starling 46."
-fn Referee.follow_move(edit self, words: [Text]) {
-  mover = number(words[3])
-  expect words.has("put") == @evicted.has(mover)
-  _ = @evicted.swap_remove(mover)
-  @vacate(mover)
-  at = words.find("takes") else return
-  edit hole = @holes.get_or_insert(words[at + 1], SeenHole { width: 0, tenant: none })
-  victim = words.get(at + 5).map(word => number(word))
-  expect hole.tenant == victim
-  hole.tenant = mover
-  if victim is some(weaker) {
-    expect weaker < mover
-    @evicted.add(weaker)
+fn Referee.begin_spring(edit self, told: [Text]) {
+  insist(@turns.is_empty() and @stand.spring == @summers + 1, told, "a spring follows a winter")
+  moves = @stand.settle()
+  var expected: List<Text> = ["=== Spring {@stand.spring} of 6 ==="]
+  if not moves.is_empty() { expected.append(["Last year's birds settle again."] + moves) }
+  @turns = words_of(told[told.size - 1]).filter(word => @scores.has(word))
+  compare(told, expected + ["Order of picks: {@turns.join(", ")}."])
+
+  down = @turns.first_items(@scores.size)
+  insist(down.sorted() == @scores.keys().sorted(), told, "everyone picks")
+  insist(down.map(player => @scores[player]).is_sorted(), told, "whoever trails picks first")
+  compare(@turns, down + down.reversed())
+  @flock = none
+}
+
+fn Referee.follow_draft(edit self, told: [Text], verb: Str, bird: Int) {
+  insist(not @turns.is_empty(), told, "each player picks twice")
+  if edit @flock is some(flock) {
+    insist(flock.has(bird), told, "a bird comes from the flock")
+    flock.retain(other => other != bird)
+  } else {
+    insist(@dealt.add(bird), told, "no card is dealt twice")
   }
+
+  player = @turns.remove(0)
+  tree = grove.trees.first_where(name => told.size > 1 and told[1].starts_with("It drills {name}"))
+  insist(grove.drills(bird) == (tree is not none), told, "just the woodpeckers drill")
+  compare(told, ["{player} {verb} {grove.card_name(bird)}."] + @stand.arrive(bird, player, tree))
+  @is_board_shown = false
 }
 
-// Reads a row such as "ash2 #######++ 7 > 9 Red's starling 51 5 summer 3".
-fn Referee.check_row(edit self, words: [Text]) {
-  edit hole = @holes.get_or_insert(words[0], SeenHole { width: 0, tenant: none })
-  expect number(words[2]) >= hole.width
-  hole.width = number(words[2])
-  expect words.find_where(word => word.ends_with("'s")).map(at => number(words[at + 2]))
-    == hole.tenant
-}
-
-fn Referee.score_summer(edit self) {
-  @summers += 1
-  for bird, seen in @birds {
-    raised = if @home(bird) is some(name) { @brood(bird, name) } else { 0 }
-    expect (raised > 0) == (@home(bird) is not none)
-    for name, hole in @holes {
-      if (hole.tenant else 0) < bird { expect @brood(bird, name) <= raised }
-    }
-
-    @scores.get_or_insert(seen.owner, 0) += raised
-  }
-}
-
-fn Referee.read(edit self, line: Str) {
-  plain = line.replace(",", "").replace(".", "")
-  words: List<Text> = plain.words().map(word => copy word)
-  if words.size > 3 and words[0].to_int() is not none and words[1].ends_with("'s") {
-    @follow_move(words)
+fn Referee.check_flock(edit self, told: [Text]) {
+  shown = told[1..].map(row => number(words_of(row)[1]))
+  insist(shown.size == @turns.size + 2, told, "the flock has two birds to spare")
+  if @flock is some(flock) {
+    insist(shown == flock, told, "only a pick changes the flock")
     return
   }
 
-  // A chain may not break off while a bird is still looking for a hole.
-  expect @evicted.is_empty()
-  match words {
-    [owner, "drafts", species, strength] => {
-      @newest = number(strength)
-      @birds[@newest] = SeenBird { owner, species }
+  for bird in shown { insist(@dealt.add(bird), told, "no card is dealt twice") }
+  @flock = shown
+}
+
+fn Referee.end_spring(edit self, told: [Text]) {
+  insist(@turns.is_empty() and @is_board_shown, told, "the last pick and the board come first")
+  @summers += 1
+  var expected: List<Text> = ["Summer {@summers}. The young leave their nests."]
+  for player, edit score in @scores {
+    raised = @stand.raised_by(player)
+    score += raised
+    expected.push(
+      "{player} raises {raised.with_noun("fledgling", "fledglings")}, for {score} in all."
+    )
+  }
+
+  if @summers < 6 {
+    expected.append(["Winter {@summers}."] + @stand.pass_winter())
+  }
+
+  compare(told, expected)
+  @is_board_shown = false
+}
+
+fn Referee.check_ending(self, told: [Text]) {
+  insist(@summers == 6, told, "a game has six summers")
+  totals = @scores.map((player, score) => "{player} {score}").join(", ")
+  best = @scores.keys().filter(player => @scores.all((_, score) => score <= @scores[player]))
+  verdict = match best {
+    [winner] => "{winner} wins!"
+    else => "{best[..best.size - 1].join(", ")} and {best[best.size - 1]} share the win!"
+  }
+
+  compare(told, ["Fledglings raised: {totals}.", verdict])
+}
+
+fn Referee.read(edit self, told: [Text]) {
+  match words_of(told.first() else "") {
+    ["===", "Spring", ..] => @begin_spring(told)
+    [_, "drafts", _, strength] => @follow_draft(told, "drafts", number(strength))
+    [_, "could", "draft", _, strength] => {
+      var imagined = copy self
+      imagined.follow_draft(told, "could draft", number(strength))
     }
-    ["It", "drills", hole, ..] => @drilled[@newest] = hole
-    [_, _, strength, "leaves", ..] => {
-      @vacate(number(strength))
-      _ = @birds.swap_remove(number(strength))
+    ["Raised", ..] => {
+      totals = @scores.map((player, score) => "{player} {score} (+{@stand.raised_by(player)})")
+      compare(told, ["Raised (+nesting): {totals.join(", ")}"])
     }
-    ["Summer", ..] => @score_summer()
-    [owner, "raises", _, _, "for", total, "in", "all"] => expect @scores[owner] == number(total)
-    [first, _, _, ..] if is_hole(first) => @check_row(words)
-    else => {}
+    ["Hole", ..] => {
+      compare(told[1..], @stand.board())
+      @is_board_shown = true
+    }
+    ["Flock", ..] => @check_flock(told)
+    ["Still", ..] =>
+      compare(told, ["Still to pick in spring {@stand.spring}: {@turns.join(", ")}."])
+    [player, "which", "bird?", ..] => {
+      insist(@turns.first() == player, told, "players are asked in turn")
+      insist(@is_board_shown and @flock is not none, told, "a player sees the board and the flock")
+    }
+    ["Summer", ..] => @end_spring(told)
+    else => fail Foul { told, expected: ["a line that the referee knows"] }
   }
 }
 
-pub fn check_whole_game(printed: Str) {
-  var referee = Referee {}
-  for line in printed.lines() { referee.read(line) }
-  expect referee.summers == 6
-
-  verdict = printed.lines().last() else panic("nothing was printed")
-  for player, score in referee.scores {
-    expect verdict.contains(player) == referee.scores.all((_, other) => other <= score)
+// Fails with the first thing that's wrong or missing.
+pub fn check_whole_game(printed: Str, players: Int) {
+  game = paragraphs(printed)
+  var referee = Referee {
+    stand: Grove.new(starting_holes(game, players)),
+    scores: Map.of(colors[..players], player => (copy player, 0)),
   }
+
+  for told in game[..game.size - 1] { referee.read(told) }
+  referee.check_ending(game[game.size - 1])
 }
