@@ -1,4 +1,5 @@
 // These tests run the real main on a simulated machine.
+import random
 import server/scenarios { becomes_true, run_command, start_command }
 import ./birds
 import ./referee
@@ -100,5 +101,42 @@ test "what's printed keeps the rules, at every size of table" with scenarios {
   with_tool(() => {
     printed = run_command(arguments, input: every_pick(24)).stdout
     expect referee.check_whole_game(printed, players) succeeds
+  })
+}
+
+// Lines that try or draft each bird, in a shuffled order and with any tree.
+fn random_picks(seed: u64, times: Int) -> Text {
+  var rng = random.stream(seed, 1), cards = birds.deck(), lines = ""
+  for _ in 0..times {
+    rng.shuffle(edit cards)
+    for bird in cards {
+      tree = if bird.drills() { birds.Tree.all[rng.below(4)].name } else { "" }
+      lines.add("{if rng.chance(0.3) { "try " } else { "" }}{bird.strength} {tree}\n")
+    }
+  }
+
+  lines
+}
+
+test "what's printed keeps the rules, whatever people try and pick" (
+  players: PlayerCount,
+  seed: u64,
+) with scenarios {
+  with_tool(() => {
+    arguments = "--players {players} --humans {players} --seed {seed}"
+    printed = run_command(arguments, input: random_picks(seed, 48)).stdout
+    expect referee.check_whole_game(printed, players) succeeds
+  })
+}
+
+test "the referee notices any line that's left out" with scenarios {
+  with_tool(() => {
+    lines = run_command("--players 2 --humans 0 --seed 7").stdout.lines().map(line => copy line)
+    expect lines.any(line => line.contains("waiting"))
+
+    // The first two lines are the title and a blank one.
+    for at in 2..lines.size {
+      expect referee.check_whole_game((lines[..at] + lines[at + 1..]).join("\n"), 2) fails _
+    }
   })
 }

@@ -29,7 +29,9 @@ fn words_of(line: Str) -> List<Text> {
   line.replace(",", "").replace(".", "").words().map(word => copy word)
 }
 
-fn number(word: Str) -> Int { word.to_int() else panic("{word} isn't a number") }
+fn number(word: Str) -> Int {
+  word.to_int() else fail Foul { told: [word], expected: ["a number"] }
+}
 
 // Splits the game at its blank lines, and leaves one space between words.
 fn paragraphs(printed: Str) -> List<List<Text>> {
