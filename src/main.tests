@@ -1,5 +1,6 @@
 // These tests run the real main on a simulated machine.
 import random
+import system { FakeEnv, FakeLog, FakeStdin, FakeStdout }
 import server/scenarios { becomes_true, run_command, start_command }
 import ./birds
 import ./referee
@@ -12,6 +13,14 @@ test "computers play a whole game, and its seed repeats it" with scenarios {
     expect game_run.exit_code == 0 and game_run.stdout.count(" drafts ") == 24
     expect game_run.stdout.ends_with(" wins!\n")
     expect run_command("--players 2 --humans 0 --seed 7") == game_run
+  })
+}
+
+test "a game with no seed prints the one that repeats it" with scenarios {
+  with_tool(() => {
+    printed = run_command("").stdout
+    seed = printed.lines()[0].trim_prefix("Tenants of the Old Oak (seed ").trim_suffix(")")
+    expect run_command("--seed {seed}").stdout == printed
   })
 }
 
@@ -77,6 +86,32 @@ test "the game stops if the input ends" with scenarios {
   with_tool(() => {
     expect play_as_red("").ends_with("The game is left unfinished.\n")
   })
+}
+
+// Answers the first prompt, and then can't be read.
+type BrokenInput { is_used: Bool = false }
+
+BrokenInput is Stdin {
+  fn read_into(edit self, edit into: [u8]) -> Stdin.read_into {
+    if replace(edit @is_used, true) { return :failed(:other) }
+    for at, byte in "51\n".bytes { into[at] = byte }
+    :ok(3)
+  }
+
+  forward read, open_file, stat_file
+}
+
+test "input that breaks in the middle of a game exits with 1, and isn't taken for its end"
+    with Log = FakeLog.new(), Stdout, Console = FakeStdout.new(), Stdin = FakeStdin.new("") {
+  with Env = FakeEnv { arguments: ["--seed", "5"], trusts_arguments: true },
+      Stdin = BrokenInput {} {
+    expect main() == 1
+  }
+
+  printed = Stdout.out.utf8_lossy()
+  expect printed.contains("Red drafts starling 51.")
+  expect printed.ends_with("Red, which bird? (a number, or help)\n")
+  expect Log.lines == [`old-oak: "standard input": the system reported an error`]
 }
 
 // Lines that name every bird in turn, so that each prompt soon meets a legal pick.

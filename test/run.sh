@@ -18,3 +18,10 @@ code=0
 test "$code" = 2
 test ! -s out
 grep -q 'must be 2 to 4' err
+
+# Input that can't be read, such as a folder, exits with 1 at the first prompt.
+code=0
+"$PROGRAM" --seed 5 < . > out 2> err || code=$?
+test "$code" = 1
+test "$(tail -n 1 out)" = 'Red, which bird? (a number, or help)'
+test "$(cat err)" = "old-oak: \"standard input\": it's a folder"
