@@ -12,6 +12,8 @@ pub fn columns(rows: [List<Text>]) -> List<Text> {
 
 // Draws a # for each cm of the entrance, and a + for each that its tenant will add.
 fn entrance(trees: Stand, id: HoleId) -> List<Text> {
+  proved require id < trees.holes.size
+
   now = trees.holes[id].width
   next = if trees.spring < game.springs { trees.next_width(id) } else { now }
   ["{"#".repeat(now)}{"+".repeat(next - now)}", if next > now { "{now} > {next}" } else { "{now}" }]
@@ -22,6 +24,8 @@ fn stay(resident: Resident) -> Text {
 }
 
 pub fn holes(trees: Stand) -> List<Text> {
+  proved require every resident in trees.residents { names.has_color(resident) }
+
   var rows: List<List<Text>> = [["Hole", "Entrance", "cm", "Tenant", "Raises", "Until"]]
   for tree in Tree.all {
     for id, hole in trees.holes {

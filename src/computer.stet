@@ -1,7 +1,5 @@
 // The computer player. It tries each pick, and runs the stand forward to the end of the game, so a
 // bird is worth whatever the holes will have become in each spring that it's there.
-must not panic
-
 import random
 import ./birds { Bird, Tree }
 import ./game { Game, Pick }

@@ -1,6 +1,4 @@
 // The draft, the springs and the score.
-must not panic
-
 import random
 import ./birds { Bird, Tree }
 import ./chain { Move }
@@ -39,6 +37,7 @@ pub type Game {
   claim are_all_different(@stand, @flock, @undealt)
   claim 2 <= @scores.size <= 4 and 1 <= @stand.spring <= springs
   claim every seat in @turns { seat < @scores.size }
+  claim every resident in @stand.residents { resident.owner < @scores.size }
   claim every score in @scores {
     score <= stand.most_fledglings * if @is_over { springs } else { @stand.spring - 1 }
   }
@@ -104,6 +103,12 @@ fn deal(edit undealt: List<Bird>, count: Size, edit rng: random.Rng) -> List<Bir
 }
 
 pub fn Game.phase(self) -> Phase {
+  claim match result {
+    :draft(seat) => not @is_over and @turns.size > 0 and seat == @turns[0]
+    :summer => not @is_over and @turns.size == 0
+    :over => @is_over
+  }
+
   if @is_over { return :over }
   if @turns.first() is some(seat) { :draft(seat) } else { :summer }
 }

@@ -1,4 +1,6 @@
 // Tenants of the Old Oak, a bird-drafting game that reads and prints whole lines.
+must not panic
+
 import cli
 import io
 import ./game { Game, PlayerCount }

@@ -5,14 +5,24 @@ import ./stand { Stand }
 
 const colors: List<Text> = ["Red", "Blue", "Green", "Gold"]
 
-pub fn player(seat: Seat) -> Text { colors[seat] }
+pub fn player(seat: Seat) -> Text {
+  proved require seat < colors.size
+
+  colors[seat]
+}
 
 pub fn bird(card: Bird) -> Text { "{card.species.name} {card.strength}" }
 
-pub fn resident(owned: Resident) -> Text { "{player(owned.owner)}'s {bird(owned.bird)}" }
+pub fn resident(owned: Resident) -> Text {
+  proved require has_color(owned)
+
+  "{player(owned.owner)}'s {bird(owned.bird)}"
+}
 
 // Each tree's holes are numbered from its oldest, as in oak1.
 pub fn hole(trees: Stand, id: HoleId) -> Text {
+  proved require id < trees.holes.size
+
   tree = trees.holes[id].tree
   "{tree.name}{trees.holes[..id].count(older => older.tree == tree) + 1}"
 }
@@ -22,3 +32,5 @@ pub fn series(items: [Text]) -> Text {
   if items.size < 2 { return items.join("") }
   "{items[..items.size - 1].join(", ")} and {items[items.size - 1]}"
 }
+
+pub spec fn has_color(owned: Resident) -> Bool { owned.owner < colors.size }

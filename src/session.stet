@@ -24,6 +24,8 @@ fn explain(refusal: Refusal) -> Text {
 
 // Makes the pick, and tells all that comes of it.
 fn draft(edit current: Game, seat: Seat, pick: Pick, verb: Str) {
+  proved require current.phase() == :draft(seat)
+
   bird = pick.bird_in(current.flock)
   moves = current.draft(pick)
   say(["", "{names.player(seat)} {verb} {names.bird(bird)}."])
@@ -31,12 +33,19 @@ fn draft(edit current: Game, seat: Seat, pick: Pick, verb: Str) {
 }
 
 fn preview(current: Game, seat: Seat, pick: Pick) {
+  proved require current.phase() == :draft(seat)
+
   var imagined = copy current
   draft(edit imagined, seat, pick, "could draft")
 }
 
 // Asks until the player makes a legal pick. Returns none if they quit, or the input ends.
 fn ask(current: Game, seat: Seat, edit input: io.Reader) -> Pick? {
+  proved require current.phase() == :draft(seat)
+  claim if succeeds and result is some(pick) {
+    any bird in current.flock { game.is_pick_of(pick, bird) }
+  }
+
   say(board.for_turn(current, seat))
   loop {
     say(["", "{names.player(seat)}, which bird? (a number, or help)"])
@@ -67,6 +76,8 @@ fn ask(current: Game, seat: Seat, edit input: io.Reader) -> Pick? {
 }
 
 fn end_spring(edit current: Game) {
+  proved require current.phase() is :summer
+
   before = copy current
   moves = current.end_spring()
   say([""])
@@ -77,7 +88,7 @@ fn end_spring(edit current: Game) {
   say(story.spring(current, moves))
 }
 
-fn welcome(players: Size, humans: Size) {
+fn welcome(players: game.PlayerCount, humans: Size) {
   if humans == 0 { return }
   say(["", guide.rules(), "", guide.help, ""])
   for seat in 0..players {

@@ -8,6 +8,8 @@ import ./stand { Stand }
 
 // `trees` is the stand after the moves.
 fn move_line(trees: Stand, earlier: [Move], move: Move) -> Text {
+  proved require can_tell(trees, move)
+
   var line = names.resident(move.mover)
   if move.mover.home is some(left) {
     place = names.hole(trees, left)
@@ -27,11 +29,15 @@ fn move_line(trees: Stand, earlier: [Move], move: Move) -> Text {
 }
 
 fn chain_lines(trees: Stand, moves: [Move]) -> List<Text> {
+  proved require every move in moves { can_tell(trees, move) }
+
   List.filled_by(moves.size, at => "  {at + 1}. {move_line(trees, moves[..at], moves[at])}")
 }
 
 // `trees` is the stand after the bird has settled.
 pub fn arrival(trees: Stand, bird: Bird, moves: [Move]) -> List<Text> {
+  proved require every move in moves { can_tell(trees, move) }
+
   var lines = List<Text>()
   if trees.holes.find_where(hole => hole.maker == bird) is some(id) {
     lines.push("  It drills {names.hole(trees, id)}, a new hole in {trees.holes[id].tree.title}.")
@@ -49,6 +55,8 @@ fn score_line(current: Game) -> Text {
 
 // `before` and `after` are the game on either side of the summer.
 pub fn summer(before: Game, after: Game) -> List<Text> {
+  proved require before.scores.size == after.scores.size
+
   var lines: List<Text> = ["", "Summer {before.stand.spring}. The young leave their nests."]
   for seat, total in after.scores {
     raised = (total - before.scores[seat]).with_noun("fledgling", "fledglings")
@@ -59,6 +67,9 @@ pub fn summer(before: Game, after: Game) -> List<Text> {
 }
 
 pub fn winter(before: Stand, after: Stand) -> List<Text> {
+  proved require before.holes.size == after.holes.size
+  proved require every resident in before.residents { names.has_color(resident) }
+
   var lines: List<Text> = ["Winter {before.spring}."]
   for id, hole in before.holes {
     width = after.holes[id].width
@@ -80,6 +91,8 @@ pub fn winter(before: Stand, after: Stand) -> List<Text> {
 
 // `moves` are those of the birds that have stayed from last year.
 pub fn spring(current: Game, moves: [Move]) -> List<Text> {
+  proved require every move in moves { can_tell(current.stand, move) }
+
   var lines: List<Text> = ["", "=== Spring {current.stand.spring} of {game.springs} ==="]
   if not moves.is_empty() {
     lines.push("Last year's birds settle again.")
@@ -94,4 +107,12 @@ pub fn ending(current: Game) -> List<Text> {
   winners = current.leaders().map(names.player)
   verdict = if winners.size == 1 { "wins" } else { "share the win" }
   ["", "Fledglings raised: {score_line(current)}.", "{names.series(winners)} {verdict}!"]
+}
+
+// Every bird and every hole in the move has a name.
+spec fn can_tell(trees: Stand, move: Move) -> Bool {
+  names.has_color(move.mover)
+    and (if move.evicted is some(victim) { names.has_color(victim) })
+    and (if move.mover.home is some(id) { id < trees.holes.size })
+    and (if move.to is some(id) { id < trees.holes.size })
 }
