@@ -25,6 +25,20 @@ test "a woodpecker drills, and a bird with no hole waits" {
   expect admitted(edit trees, 55, 0) == ["  It finds no hole that it can win, and waits."]
 }
 
+test "a woodpecker's new hole may go to a stronger one that was waiting" {
+  var trees = Stand.new([])
+  _ = trees.admit(card(30), 1)
+  expect admitted(edit trees, 20, 0, :fir)
+    == ["  It drills fir1, a new hole in the fir.", "  1. Blue's woodpecker 30 takes fir1."]
+}
+
+test "a winter in which nothing happens says so" {
+  before = Stand.new([hole(:ash, 5)])
+  var after = copy before
+  _ = after.pass_year()
+  expect winter(before, after) == ["Winter 1.", "  Nothing changes."]
+}
+
 test "the turn of the year tells of widening, leaving and moving" {
   var trees = Stand.new([hole(:ash, 5), hole(:elm, 2), hole(:fir, 2)])
   _ = trees.admit(card(40), 0)
