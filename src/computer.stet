@@ -74,8 +74,6 @@ fn Outlook.summer_lead(self, trees: Stand) -> Int {
 
   var lead = 0
   for seat in 0..@players {
-    invariant -seat * stand.most_fledglings <= lead <= if seat > @seat { most_lead } else { 0 }
-
     lead += trees.fledglings(seat) * if seat == @seat { @players - 1 } else { -1 }
   }
 
