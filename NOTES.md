@@ -7,15 +7,17 @@ SPEC.md is a short brief, so these were decided here. The owner may want them ot
 - **What does a bird prefer?** The hole where it raises more fledglings, and of two that are as good, the older. Players choose birds, and birds choose holes.
 - **What becomes of a bird that finds no hole?** It waits, raises nothing, and moves in as soon as it can get one.
 - **What if the scores are tied?** The win is shared.
+- **Should the board show which of two holes in different trees is older?** It doesn't. That only decides where a woodpecker goes when it isn't in its own hole, and `try` shows the outcome.
 
 ## Rules that must always hold
 1. Once the birds have settled, none prefers a hole that suits it and is empty or held by a weaker bird.
 2. No hole has two tenants, and no bird nests behind an entrance outside its range.
-3. No hole ever shrinks or disappears.
+3. No hole ever shrinks or disappears. Only a woodpecker's arrival makes one, and only its tenant widens it.
 4. Every chain of evictions ends, and I'm shown all of it, in order. Only a stronger bird evicts mine.
 5. My score is the fledglings that my birds raised, and the most fledglings wins.
 6. A mistyped line never costs me my turn or changes the game.
 7. Computer players look ahead to what the holes will become, but never see cards that I can't.
+8. No two birds are equally strong, and no flock runs out, so a game can always be played to its end.
 
 ## Other rules
 The numbers for each species and tree are in src/birds.stet, and `rules` prints them.
@@ -23,7 +25,7 @@ The numbers for each species and tree are in src/birds.stet, and `rules` prints 
 - The deck has 60 cards. Each spring's flock has two for each player and two more, and those that aren't drafted never return.
 - Players pick from the lowest score to the highest, and then back again. Ties are drawn by lot. Nobody may pass.
 - A game starts with two holes for each player and two more. Their widths are fixed, and the seed decides their trees, but for an 8 cm hole in the Old Oak.
-- A tree has room for any number of holes. A woodpecker drills just once, as it arrives, and a stronger one that's waiting may take the hole.
+- A tree has room for any number of holes. A woodpecker drills just once, as it arrives, and a stronger one that's waiting may take the hole. Then only that move is told, and the newcomer shows as waiting on the board.
 - A player's birds evict each other like anyone else's.
 - A bird's time runs while it waits. One that widens its hole beyond its own range has to move.
 - A bird moves to a better hole as soon as it can get one, even if nobody has put it out.

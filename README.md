@@ -22,20 +22,36 @@ Build it with `stet build`, and then run one of these:
 The game prints its rules when you sit down. On your turn, type a bird's number, such as `51`. A woodpecker also needs a tree to drill, as in `36 oak`. `try 51` shows the chain that a pick would set off, and there are also `hint`, `look`, `rules`, `help` and `quit`.
 
 ## What's proved
-- After each arrival and each winter, no bird prefers a suitable hole that's empty or held by a weaker bird.
+**The stand**
+- After each arrival and each winter, no bird prefers a suitable hole that's empty or held by a weaker bird. Of two holes that are as good, it prefers the older.
 - No hole has two tenants, and every tenant's entrance is within its range.
-- No pick and no winter shrinks or removes a hole.
-- Every chain of evictions ends. Its list of moves has every change of home and nothing else, from the strongest bird down. Only a weaker bird is evicted, and its own move comes later in the list. Printing that list is only tested.
-- Scores start at 0, no pick changes them, and each summer adds just the broods of that player's nesting birds. The winners are exactly those with the highest score.
-- A legal pick is never refused, and a refused one changes nothing.
+- No pick and no winter shrinks or removes a hole. A woodpecker adds one 3 cm hole in the chosen tree, and no pick changes the holes in any other way.
+- A winter widens each hole by just its tenant's amount, and just the birds whose time is up leave.
+- Every chain of evictions ends. The moves that the game returns for a pick or a new spring have every change of home and nothing else, from the strongest bird down. Only a weaker bird is evicted, and its own move comes later in the list.
 
-The proofs take as given how many fledglings a bird raises in a hole, which is also what it prefers. That's only tested.
+**The draft and the score**
+- A legal pick is never refused, and a refused one changes nothing. The picked bird, and it alone, leaves the flock and joins the stand as that player's.
+- No card is dealt twice, and no two birds are equally strong, even in a preview or in a future that the computer imagines.
+- A flock always has two more birds than there are picks left, in every spring.
+- Each spring, players pick from the lowest score to the highest, and then back again.
+- Scores start at 0, no pick changes them, and each summer adds just the broods of that player's nesting birds. The winners are exactly those with the highest score.
+
+**The computer and the program**
+- A computer always makes a legal pick, and never sees a hidden card. Two games with the same stand, flock, scores and turns, and the same cards left to deal, get the same pick, whichever flocks are to come. The cards left are just those that haven't been in a flock.
+- No option and no input makes the program panic in the middle of a game, or anywhere else. That doesn't cover running out of memory, or output that can't be written.
+
+**Where the proofs stop**
+- They take as given the numbers in src/birds.stet, and how many fledglings a bird raises in a hole, which is also what it prefers. Those are only tested.
+- They're about the game's state and its lists of moves. That what's printed matches those, and that a typed line is read as the pick that was meant, are only tested.
+- They rely on what Stet's own libraries claim, some of which isn't proved.
 
 ## What's only tested
+- A referee follows whole games from their printed lines alone, with its own copy of the numbers and none of the game's code. It works out what each chain, preview, board of holes, summer, winter and verdict should say, and checks that a person is shown the holes and the whole flock before picking. Another test leaves out each line of a game in turn, and the referee has to notice.
 - Settling is compared with a slow model that acts out each eviction.
-- A referee follows whole games from their printed lines alone, and checks the chains, the holes, the scores and the winner.
-- Dealing, the order of picks, how much a hole widens, how long a bird stays, and reading commands.
-- That a mistyped line, a hint or a `try` leaves the game as it was.
+- The starting holes, that ties in the order of picks can go either way, and that a seed repeats a game.
+- The flock's "If you draft it now" column, in set positions.
+- Reading commands, and that a mistyped line, a hint or a `try` leaves the game and the turn as they were.
+- The exit codes, including 1 for input that can't be read.
 - The computer's judgment: in set positions, and by beating a player who only thinks of this summer in at least 28 games of 40.
 
-That no two birds in the stand are equally strong is checked on every arrival.
+None of the game's rules is left to a check at run time.
