@@ -65,7 +65,8 @@ test "a line that isn't a legal pick is answered, and changes nothing" with scen
     ("51 oak", "Only woodpeckers drill"),
     ("pigeon", "That isn't a command."),
     ("try 46", "Red could draft starling 46.\n  1. Red's starling 46 takes ash2."),
-    ("try 36", "Name a tree for it to drill"),
+    ("try 36", `Name a tree for it to drill, as in "try 36 oak"`),
+    ("try 51 oak", `Only woodpeckers drill, so just type "try 51"`),
     ("hint", "A computer would type \"51\"."),
     ("", "Still to pick in spring 1: Red, Blue, Blue, Red, Green."),
     ("rules", "starling    37-51     4-8 cm    +2 cm   3 springs  4    5    3    2"),
