@@ -83,6 +83,22 @@ test "a line that isn't a legal pick is answered, and changes nothing" with scen
   })
 }
 
+test "a player who does as a refusal advises gets what they first asked for" (seed: u64)
+    with scenarios {
+  with_tool(() => {
+    arguments = "--players 2 --humans 2 --seed {seed}"
+    for bird in Game.new(2, seed).flock {
+      for (command, verb) in [("", "drafts"), ("draft", "drafts"), ("try", "could draft")] {
+        mistyped = "{command} {bird.strength} {if bird.drills() { "" } else { "elm" }}\n"
+        advice = run_command(arguments, input: mistyped).stdout.split('"').get(1)
+          else panic("no line was advised")
+        printed = run_command(arguments, input: "{mistyped}{advice}\n").stdout
+        expect printed.contains(" {verb} {bird.species.name} {bird.strength}.\n")
+      }
+    }
+  })
+}
+
 test "the game stops if the input ends" with scenarios {
   with_tool(() => {
     expect play_as_red("").ends_with("The game is left unfinished.\n")
