@@ -15,7 +15,7 @@ SPEC.md is a short brief, so these were decided here. The owner may want them ot
 3. No hole ever shrinks or disappears. Only a woodpecker's arrival makes one, and only its tenant widens it.
 4. Every chain of evictions ends, and I'm shown all of it, in order. Only a stronger bird evicts mine.
 5. My score is the fledglings that my birds raised, and the most fledglings wins.
-6. A mistyped line never costs me my turn or changes the game.
+6. A mistyped line never costs me my turn or changes the game, and the advice for a mistyped `try` is another `try`.
 7. Computer players look ahead to what the holes will become, but never see cards that I can't.
 8. No two birds are equally strong, and no flock runs out, so a game can always be played to its end.
 

@@ -50,7 +50,7 @@ The game prints its rules when you sit down. On your turn, type a bird's number,
 - Settling is compared with a slow model that acts out each eviction.
 - The starting holes, that ties in the order of picks can go either way, and that a seed repeats a game.
 - The flock's "If you draft it now" column, in set positions.
-- Reading commands, and that a mistyped line, a hint or a `try` leaves the game and the turn as they were.
+- Reading commands, and that a mistyped line, a hint or a `try` leaves the game and the turn as they were. Typing what a refusal advises does what was first asked.
 - The exit codes, including 1 for input that can't be read.
 - The computer's judgment: in set positions, and by beating a player who only thinks of this summer in at least 28 games of 40.
 

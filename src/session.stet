@@ -1,7 +1,7 @@
 // Plays a game at the terminal.
 import io
 import ./board
-import ./commands
+import ./commands { Command }
 import ./computer
 import ./game { Game, Pick, Refusal }
 import ./guide
@@ -13,12 +13,14 @@ fn say(lines: [Text]) {
   for line in lines { Console.print(line) }
 }
 
-fn explain(refusal: Refusal) -> Text {
+// The advice keeps a `try`, since a player who typed it without one would lose the turn.
+fn explain(refusal: Refusal, command: Command) -> Text {
+  prefix = if command is :preview(_) { "try " } else { "" }
   match refusal {
     :not_in_flock(strength) => "There's no bird {strength} in the flock."
     :needs_tree(bird) =>
-      "Name a tree for it to drill, as in \"{bird.strength} oak\" (or ash, elm or fir)."
-    :cannot_drill(bird) => "Only woodpeckers drill, so just type \"{bird.strength}\"."
+      "Name a tree for it to drill, as in \"{prefix}{bird.strength} oak\" (or ash, elm or fir)."
+    :cannot_drill(bird) => "Only woodpeckers drill, so just type \"{prefix}{bird.strength}\"."
   }
 }
 
@@ -70,7 +72,7 @@ fn ask(current: Game, seat: Seat, edit input: io.Reader) -> Pick? {
         :quit => return none
       }
     } catch refusal {
-      Console.print(explain(refusal))
+      Console.print(explain(refusal, command))
     }
   }
 }
