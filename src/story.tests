@@ -28,8 +28,11 @@ test "a woodpecker drills, and a bird with no hole waits" {
 test "a woodpecker's new hole may go to a stronger one that was waiting" {
   var trees = Stand.new([])
   _ = trees.admit(card(30), 1)
-  expect admitted(edit trees, 20, 0, :fir)
-    == ["  It drills fir1, a new hole in the fir.", "  1. Blue's woodpecker 30 takes fir1."]
+  expect admitted(edit trees, 20, 0, :fir) == [
+    "  It drills fir1, a new hole in the fir.",
+    "  1. Blue's woodpecker 30 takes fir1.",
+    "  That leaves no hole that woodpecker 20 can win, so it waits.",
+  ]
 }
 
 test "a winter in which nothing happens says so" {
