@@ -1,3 +1,4 @@
+import random
 import ./samples { card, hole }
 
 fn admitted(edit trees: Stand, strength: Int, owner: Seat, tree: birds.Tree? = none) -> List<Text> {
@@ -33,6 +34,37 @@ test "a woodpecker's new hole may go to a stronger one that was waiting" {
     "  1. Blue's woodpecker 30 takes fir1.",
     "  That leaves no hole that woodpecker 20 can win, so it waits.",
   ]
+}
+
+// Whether the line is about this bird, and says where it is now.
+fn tells_home(line: Str, trees: Stand, resident: nesting.Resident) -> Bool {
+  (subject, _) = line.cut_text(" from ")
+  is_named = [" ", ","].any(end => subject.contains("{names.bird(resident.bird)}{end}"))
+  id = resident.home
+    else return line.starts_with("  It finds no hole")
+      or (is_named and (line.ends_with(" waits.") or line.ends_with(" nowhere to go.")))
+
+  is_named and subject.trim_suffix(".").ends_with(" takes {names.hole(trees, id)}")
+}
+
+test "the story of a pick says what became of the newcomer, and of every bird that it moved" (
+  players: game.PlayerCount,
+  seed: u64,
+) {
+  var current = Game.new(players, seed), rng = random.stream(seed, 1)
+  while not current.is_over {
+    while current.phase() is :draft(_) {
+      before = copy current.stand.residents
+      pick = rng.choice(game.legal_picks(current.flock)) else panic("the flock is empty")
+      moves = current.draft(pick)
+      lines = arrival(current.stand, card(pick.strength), moves)
+      for resident in current.stand.residents.filter(now => not before.has(now)) {
+        expect lines.any(line => tells_home(line, current.stand, resident))
+      }
+    }
+
+    _ = current.end_spring()
+  }
 }
 
 test "a winter in which nothing happens says so" {
