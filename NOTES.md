@@ -25,7 +25,7 @@ The numbers for each species and tree are in src/birds.stet, and `rules` prints 
 - The deck has 60 cards. Each spring's flock has two for each player and two more, and those that aren't drafted never return.
 - Players pick from the lowest score to the highest, and then back again. Ties are drawn by lot. Nobody may pass.
 - A game starts with two holes for each player and two more. Their widths are fixed, and the seed decides their trees, but for an 8 cm hole in the Old Oak.
-- A tree has room for any number of holes. A woodpecker drills just once, as it arrives, and a stronger one that's waiting may take the hole. Then only that move is told, and the newcomer shows as waiting on the board.
+- A tree has room for any number of holes. A woodpecker drills just once, as it arrives, and a stronger one that's waiting may take the hole. Then the newcomer waits, and the story says so.
 - A player's birds evict each other like anyone else's.
 - A bird's time runs while it waits. One that widens its hole beyond its own range has to move.
 - A bird moves to a better hole as soon as it can get one, even if nobody has put it out.

@@ -47,6 +47,7 @@ The game prints its rules when you sit down. On your turn, type a bird's number,
 
 ## What's only tested
 - A referee follows whole games from their printed lines alone, with its own copy of the numbers and none of the game's code. It works out what each chain, preview, board of holes, summer, winter and verdict should say, and checks that a person is shown the holes and the whole flock before picking. Another test leaves out each line of a game in turn, and the referee has to notice.
+- The story of a pick says what became of the newcomer, and of every bird that it moved.
 - Settling is compared with a slow model that acts out each eviction.
 - The starting holes, that ties in the order of picks can go either way, and that a seed repeats a game.
 - The flock's "If you draft it now" column, in set positions.

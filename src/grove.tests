@@ -103,8 +103,18 @@ pub fn Grove.arrive(edit self, bird: Int, owner: Str, drill_in: Text?) -> List<T
   }
 
   moves = @settle()
-  if moves.is_empty() { lines.push("It finds no hole that it can win, and waits.") }
-  lines + moves
+  lines.extend(moves)
+  if @home(bird) is none {
+    lines.push(
+      if moves.is_empty() {
+        "It finds no hole that it can win, and waits."
+      } else {
+        "That leaves no hole that {card_name(bird)} can win, so it waits."
+      }
+    )
+  }
+
+  lines
 }
 
 pub fn Grove.raised_by(self, owner: Str) -> Int {

@@ -44,7 +44,14 @@ pub fn arrival(trees: Stand, bird: Bird, moves: [Move]) -> List<Text> {
   }
 
   if moves.is_empty() { lines.push("  It finds no hole that it can win, and waits.") }
-  lines + chain_lines(trees, moves)
+  lines.append(chain_lines(trees, moves))
+
+  // A woodpecker's new hole may go to a stronger one that was waiting.
+  if not moves.is_empty() and not moves.any(move => move.mover.bird == bird) {
+    lines.push("  That leaves no hole that {names.bird(bird)} can win, so it waits.")
+  }
+
+  lines
 }
 
 fn score_line(current: Game) -> Text {
