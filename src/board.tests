@@ -21,6 +21,16 @@ test "the holes are listed by tree, with what they'll become, and then the birds
   ]
 }
 
+test "the board shows which of two trees' holes a woodpecker will take" {
+  var ash_first = Stand.new([hole(:ash, 3), hole(:elm, 6)])
+  var elm_first = Stand.new([hole(:elm, 6), hole(:ash, 3)])
+  expect holes(ash_first) != holes(elm_first)
+
+  // It raises as many in either, so it takes the older.
+  expect ash_first.admit(card(20), 0).map(move => move.to) == [0]
+  expect elm_first.admit(card(20), 0).map(move => move.to) == [0]
+}
+
 test "no widening is promised in the last spring" {
   var trees = Stand.new([hole(:ash, 4)])
   for _ in 1..game.springs { _ = trees.pass_year() }
