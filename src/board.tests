@@ -1,3 +1,4 @@
+import random
 import ./samples { Card, Site, card, distinct, hole, holes_at }
 
 fn small_stand() -> Stand {
@@ -29,6 +30,15 @@ test "the board shows which of two trees' holes a woodpecker will take" {
   // It raises as many in either, so it takes the older.
   expect ash_first.admit(card(20), 0).map(move => move.to) == [0]
   expect elm_first.admit(card(20), 0).map(move => move.to) == [0]
+}
+
+// Birds and computer players go by all that's in the list of holes, so a person has to see it too.
+test "two sets of starting holes look the same only if they are" (sites: List<Site>, seed: u64) {
+  var shuffled = copy sites, rng = random.new(seed)
+  rng.shuffle(edit shuffled)
+  one = Stand.new(holes_at(sites))
+  other = Stand.new(holes_at(shuffled))
+  expect (holes(one) == holes(other)) == (one == other)
 }
 
 test "no widening is promised in the last spring" {
