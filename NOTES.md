@@ -7,7 +7,6 @@ SPEC.md is a short brief, so these were decided here. The owner may want them ot
 - **What does a bird prefer?** The hole where it raises more fledglings, and of two that are as good, the older. Players choose birds, and birds choose holes.
 - **What becomes of a bird that finds no hole?** It waits, raises nothing, and moves in as soon as it can get one.
 - **What if the scores are tied?** The win is shared.
-- **Should the board show which of two holes in different trees is older?** It doesn't. That only decides where a woodpecker goes when it isn't in its own hole, and `try` shows the outcome.
 
 ## Rules that must always hold
 1. Once the birds have settled, none prefers a hole that suits it and is empty or held by a weaker bird.
@@ -16,7 +15,7 @@ SPEC.md is a short brief, so these were decided here. The owner may want them ot
 4. Every chain of evictions ends, and I'm shown all of it, in order. Only a stronger bird evicts mine.
 5. My score is the fledglings that my birds raised, and the most fledglings wins.
 6. A mistyped line never costs me my turn or changes the game, and the advice for a mistyped `try` is another `try`.
-7. Computer players look ahead to what the holes will become, but never see cards that I can't.
+7. Computer players look ahead to what the holes will become, but never see cards that I can't, or know more about the holes than I'm shown.
 8. No two birds are equally strong, and no flock runs out, so a game can always be played to its end.
 
 ## Other rules
@@ -25,6 +24,7 @@ The numbers for each species and tree are in src/birds.stet, and `rules` prints 
 - The deck has 60 cards. Each spring's flock has two for each player and two more, and those that aren't drafted never return.
 - Players pick from the lowest score to the highest, and then back again. Ties are drawn by lot. Nobody may pass.
 - A game starts with two holes for each player and two more. Their widths are fixed, and the seed decides their trees, but for an 8 cm hole in the Old Oak.
+- The board's "Made" column gives the order of all the holes, from the oldest, since that's how a bird chooses between two that are as good.
 - A tree has room for any number of holes. A woodpecker drills just once, as it arrives, and a stronger one that's waiting may take the hole. Then the newcomer waits, and the story says so.
 - A player's birds evict each other like anyone else's.
 - A bird's time runs while it waits. One that widens its hole beyond its own range has to move.

@@ -26,11 +26,11 @@ fn stay(resident: Resident) -> Text {
 pub fn holes(trees: Stand) -> List<Text> {
   proved require every resident in trees.residents { names.has_color(resident) }
 
-  var rows: List<List<Text>> = [["Hole", "Entrance", "cm", "Tenant", "Raises", "Until"]]
+  var rows: List<List<Text>> = [["Hole", "Made", "Entrance", "cm", "Tenant", "Raises", "Until"]]
   for tree in Tree.all {
     for id, hole in trees.holes {
       if hole.tree != tree { continue }
-      var row: List<Text> = [names.hole(trees, id)]
+      var row: List<Text> = [names.hole(trees, id), names.ordinal(id)]
       row.append(entrance(trees, id))
       if trees.tenant(id) is some(tenant) {
         row.append([names.resident(tenant), "{trees.brood(tenant)}", stay(tenant)])
@@ -44,7 +44,7 @@ pub fn holes(trees: Stand) -> List<Text> {
 
   for resident in trees.residents {
     if resident.home is none {
-      rows.push(["-", "waiting", "", names.resident(resident), "0", stay(resident)])
+      rows.push(["-", "", "waiting", "", names.resident(resident), "0", stay(resident)])
     }
   }
 

@@ -13,12 +13,12 @@ test "the holes are listed by tree, with what they'll become, and then the birds
   _ = trees.admit(card(38), 2)
   _ = trees.admit(card(37), 2)
   expect holes(trees) == [
-    "  Hole  Entrance   cm     Tenant               Raises  Until",
-    "  oak1  ####++     4 > 6  Green's starling 38  4       summer 3",
-    "  ash1  #######++  7 > 9  Blue's starling 40   5       summer 3",
-    "  ash2  ###+       3 > 4  Red's woodpecker 20  2       summer 3",
-    "  fir1  ##         2      -",
-    "  -     waiting           Green's starling 37  0       summer 3",
+    "  Hole  Made  Entrance   cm     Tenant               Raises  Until",
+    "  oak1  3rd   ####++     4 > 6  Green's starling 38  4       summer 3",
+    "  ash1  2nd   #######++  7 > 9  Blue's starling 40   5       summer 3",
+    "  ash2  4th   ###+       3 > 4  Red's woodpecker 20  2       summer 3",
+    "  fir1  1st   ##         2      -",
+    "  -           waiting           Green's starling 37  0       summer 3",
   ]
 }
 
@@ -45,7 +45,7 @@ test "no widening is promised in the last spring" {
   var trees = Stand.new([hole(:ash, 4)])
   for _ in 1..game.springs { _ = trees.pass_year() }
   _ = trees.admit(card(40), 0)
-  expect holes(trees)[1] == "  ash1  ####      4   Red's starling 40  5       the end"
+  expect holes(trees)[1] == "  ash1  1st   ####      4   Red's starling 40  5       the end"
 }
 
 test "each bird in the flock is shown with what it would do" {

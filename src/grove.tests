@@ -156,9 +156,20 @@ fn Grove.until(self, bird: Int) -> Text {
   if last_summer < 6 { "summer {last_summer}" } else { "the end" }
 }
 
-fn Grove.row(self, hole: SeenHole) -> Text {
+// A game has at most 28 holes.
+pub fn nth(number: Int) -> Text {
+  match number {
+    1 | 21 => "{number}st"
+    2 | 22 => "{number}nd"
+    3 | 23 => "{number}rd"
+    else => "{number}th"
+  }
+}
+
+fn Grove.row(self, age: Int) -> Text {
+  hole = @holes[age]
   bird = hole.tenant
-  drawn = "{hole.name} {"#".repeat(hole.width)}"
+  drawn = "{hole.name} {nth(age + 1)} {"#".repeat(hole.width)}"
   if bird == 0 { return "{drawn} {hole.width} -" }
   tenant = "{@name(bird)} {hole.brood(bird)} {@until(bird)}"
   gain = if @spring < 6 { kind(bird).widens } else { 0 }
@@ -168,7 +179,8 @@ fn Grove.row(self, hole: SeenHole) -> Text {
 
 // Returns a row for every hole, and then for every bird that's waiting.
 pub fn Grove.board(self) -> List<Text> {
-  var rows = @holes.sorted_by(hole => trees.find(hole.name[..3]) else 0).map(hole => @row(hole))
+  ages = List.filled_by(@holes.size, age => age)
+  var rows = ages.sorted_by(age => trees.find(@holes[age].name[..3]) else 0).map(age => @row(age))
   for bird in @strongest_first() {
     if @home(bird) is none { rows.push("- waiting {@name(bird)} 0 {@until(bird)}") }
   }

@@ -24,7 +24,7 @@ pub fn rules() -> Text {
     - A bird's number is its strength. Under each tree is how many fledglings
       it raises there each summer.
     - A bird takes the hole that fits it where it raises the most, and of two
-      that are as good, the older (oak1 before oak2). If a weaker bird is there,
+      that are as good, the one that was made first. If a weaker bird is there,
       even one of yours, that bird is put out and goes to its own next choice.
     - A bird with no hole waits, and moves in as soon as it can win one.
     - A woodpecker drills a {birds.drilled_width} cm hole as it arrives, in a tree that you choose.

@@ -27,6 +27,20 @@ pub fn hole(trees: Stand, id: HoleId) -> Text {
   "{tree.name}{trees.holes[..id].count(older => older.tree == tree) + 1}"
 }
 
+// Gives a position in a list as in 1st, 2nd and 13th.
+pub fn ordinal(position: Size) -> Text {
+  number = position + 1
+  suffix = match (number / 10 % 10, number % 10) {
+    (1, _) => "th"
+    (_, 1) => "st"
+    (_, 2) => "nd"
+    (_, 3) => "rd"
+    else => "th"
+  }
+
+  "{number}{suffix}"
+}
+
 // Joins names as in "Red, Blue and Green".
 pub fn series(items: [Text]) -> Text {
   if items.size < 2 { return items.join("") }

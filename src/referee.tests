@@ -40,29 +40,28 @@ fn paragraphs(printed: Str) -> List<List<Text>> {
   lines[start..].split_where(line => line.is_empty()).map(part => copy part)
 }
 
-// Reads the starting holes off the first board. It doesn't give their ages, but their widths come
-// in a fixed order, and after the Old Oak's first hole, every tree gets one before any gets
-// another.
+// Reads the starting holes off the first board, from the oldest to the newest.
 fn starting_holes(game: [List<Text>], players: Int) -> List<SeenHole> {
   board = game.first_where(told => told.first() is some(line) and line.starts_with("Hole "))
     else fail Foul { told: [], expected: ["a board"] }
-  var shown = board[1..].map(words_of)
-    .filter(row => row[0] != "-")
-    .map(row => SeenHole { name: row[0], width: number(row[2]) })
-  shown.sort_by(hole => number(hole.name[3..]) - if hole.name.starts_with("oak") { 1 } else { 0 })
+  rows = board[1..].map(words_of)
 
   var holes = List<SeenHole>()
-  for width in [8, 3, 5, 4, 2, 6, 3, 7, 4, 2][..2 * players + 2] {
-    at = shown.find_where(hole => hole.width == width and not is_drilled(game, hole.name))
-      else fail Foul { told: board, expected: ["a hole of {width} cm"] }
-    holes.push(shown.remove(at))
+  for age in 0..2 * players + 2 {
+    row = rows.first_where(words => words[1] == grove.nth(age + 1))
+      else fail Foul { told: board, expected: ["the {grove.nth(age + 1)} hole"] }
+    holes.push(SeenHole { name: row[0], width: number(row[3]) })
+  }
+
+  widths = [8, 3, 5, 4, 2, 6, 3, 7, 4, 2]
+  insist(holes.map(hole => hole.width) == widths[..holes.size], board, "the widths are fixed")
+
+  // After the Old Oak's first hole, every tree gets one before any gets another.
+  for round in holes[1..].chunks(4) {
+    insist(Set.of(round.map(hole => hole.name[..3])).size == round.size, board, "trees take turns")
   }
 
   holes
-}
-
-fn is_drilled(game: [List<Text>], hole: Str) -> Bool {
-  game.any(told => told.size > 1 and told[1].starts_with("It drills {hole},"))
 }
 
 fn Referee.begin_spring(edit self, told: [Text]) {
