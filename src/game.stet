@@ -43,7 +43,7 @@ pub type Game {
   }
 
   // No flock runs out, and the deck has a full one for each spring to come.
-  claim @flock.size == @turns.size + spare_birds
+  claim @flock.size == @turns.size + 2
   claim @undealt.size >= (springs - @stand.spring) * flock_size(@scores.size)
   claim every method { stand.only_widened((old self).stand.holes, @stand.holes) }
   claim every method except [end_spring] { @scores == (old self).scores }
