@@ -36,7 +36,8 @@ The game prints its rules when you sit down. On your turn, type a bird's number,
 - Each spring, players pick from the lowest score to the highest, and then back again.
 - Scores start at 0, no pick changes them, and each summer adds just the broods of that player's nesting birds. The winners are exactly those with the highest score.
 
-**The computer and the program**
+**The players and the program**
+- A person's turn goes to just the pick that was read from their line, and a legal one is always taken. No other line uses up the turn, and no computer picks for them.
 - A computer always makes a legal pick, and never sees a hidden card. Two games with the same stand, flock, scores and turns, and the same cards left to deal, get the same pick, whichever flocks are to come. The cards left are just those that haven't been in a flock.
 - No option and no input makes the program panic in the middle of a game, or anywhere else. That doesn't cover running out of memory, or output that can't be written.
 

@@ -48,6 +48,17 @@ fn ask(current: Game, seat: Seat, edit input: io.Reader) -> Pick? {
     any bird in current.flock { game.is_pick_of(pick, bird) }
   }
 
+  // The turn goes to the first legal pick that's typed, and no other line can use it up.
+  claim if succeeds and result is some(pick) {
+    last commands.parse(_) returned command and command == Command.draft(pick)
+  }
+
+  claim every commands.parse(_) returned command {
+    if command is some(:draft(pick)) and any bird in current.flock { game.is_pick_of(pick, bird) } {
+      succeeds and result == pick
+    }
+  }
+
   say(board.for_turn(current, seat))
   loop {
     say(["", "{names.player(seat)}, which bird? (a number, or help)"])
@@ -104,6 +115,13 @@ pub fn play(take start: Game, humans: Size) {
   // A computer's seat gets no pick but the one that's proved to see no hidden card.
   claim before draft(position, seat, pick, _) {
     if seat >= humans { pick == computer.choose(position) }
+  }
+
+  // A person's seat gets no pick but the one that they typed.
+  claim before draft(_, seat, pick, verb) {
+    if seat < humans and verb != "could draft" {
+      last ask(seat: seat) returned typed and typed == pick
+    }
   }
 
   var current = start, input = io.stdin()
