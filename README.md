@@ -47,11 +47,10 @@ The game prints its rules when you sit down. On your turn, type a bird's number,
 - They rely on what Stet's own libraries claim, some of which isn't proved.
 
 ## What's only tested
-- A referee follows whole games from their printed lines alone, with its own copy of the numbers and none of the game's code. It works out what each chain, preview, board of holes, summer, winter and verdict should say, and checks that a person is shown the holes and the whole flock before picking. Another test leaves out each line of a game in turn, and the referee has to notice.
+- A referee follows whole games from their printed lines alone, with its own copy of the numbers and none of the game's code. It works out what each chain, preview, board of holes, row of the flock, summer, winter and verdict should say, and checks that a person is shown the holes and the whole flock before picking. Another test leaves out each line of a game in turn, and the referee has to notice.
 - The story of a pick says what became of the newcomer, and of every bird that it moved.
 - Settling is compared with a slow model that acts out each eviction.
 - The starting holes, that the board hides nothing about them, that ties in the order of picks can go either way, and that a seed repeats a game.
-- The flock's "If you draft it now" column, in set positions.
 - Reading commands, and that a mistyped line, a hint or a `try` leaves the game and the turn as they were. Typing what a refusal advises does what was first asked.
 - The exit codes, including 1 for input that can't be read.
 - The computer's judgment: in set positions, and by beating a player who only thinks of this summer in at least 28 games of 40.

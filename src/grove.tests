@@ -117,6 +117,32 @@ pub fn Grove.arrive(edit self, bird: Int, owner: Str, drill_in: Text?) -> List<T
   lines
 }
 
+// Returns the bird's row in the flock.
+pub fn Grove.offer(self, bird: Int) -> Text {
+  row = "{card_name(bird)} {kind(bird).narrowest}-{kind(bird).widest} cm"
+  var tried = copy self
+  lines = tried.arrive(bird, "Red", if drills(bird) { "fir" } else { none })
+  at = tried.home(bird) else {
+    return if drills(bird) {
+      "{row} loses its new hole, and waits"
+    } else {
+      "{row} waits for a hole"
+    }
+  }
+
+  hole = tried.holes[at]
+  if hole.maker == bird {
+    return "{row} raises in its new hole: oak 5, ash 6, elm 4, fir 3"
+  }
+
+  outcome = "{row} raises {hole.brood(bird)} in {hole.name}"
+  match lines.count(line => line.contains(" from ")) {
+    0 => outcome
+    1 => "{outcome}, 1 eviction"
+    evictions => "{outcome}, {evictions} evictions"
+  }
+}
+
 pub fn Grove.raised_by(self, owner: Str) -> Int {
   @holes.sum(hole => if @birds.get(hole.tenant)?.owner == owner {
     hole.brood(hole.tenant)

@@ -98,6 +98,7 @@ fn Referee.follow_draft(edit self, told: [Text], verb: Str, bird: Int) {
 fn Referee.check_flock(edit self, told: [Text]) {
   shown = told[1..].map(row => number(words_of(row)[1]))
   insist(shown.size == @turns.size + 2, told, "the flock has two birds to spare")
+  compare(told[1..], shown.map(bird => @stand.offer(bird)))
   if @flock is some(flock) {
     insist(shown == flock, told, "only a pick changes the flock")
     return
