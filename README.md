@@ -53,6 +53,6 @@ The game prints its rules when you sit down. On your turn, type a bird's number,
 - The starting holes, that the board hides nothing about them, that ties in the order of picks can go either way, and that a seed repeats a game.
 - Reading commands, and that a mistyped line, a hint or a `try` leaves the game and the turn as they were. Typing what a refusal advises does what was first asked.
 - The exit codes, including 1 for input that can't be read.
-- The computer's judgment: in set positions, and by beating a player who only thinks of this summer in at least 28 games of 40.
+- The computer's judgment: in set positions, some of them from every seat, and by beating a player who only thinks of this summer in at least 28 games of 40.
 
 None of the game's rules is left to a check at run time.

@@ -2,16 +2,11 @@ import ./nesting { Hole }
 import ./samples { card, hole }
 
 // Seat 0 has the last pick of a spring in a game for two, and no more birds will come.
-fn last_pick(take trees: Stand, flock: [Int]) -> Pick {
-  Outlook {
-    stand: trees,
-    flock: flock.map(card),
-    undealt: [],
-    seat: 0,
-    players: 2,
-    later_picks: 0,
-  }.best_pick()
+fn last_turn(take trees: Stand, flock: [Int]) -> Outlook {
+  Outlook { stand: trees, flock: flock.map(card), undealt: [], seat: 0, players: 2, later_picks: 0 }
 }
+
+fn last_pick(take trees: Stand, flock: [Int]) -> Pick { last_turn(trees, flock).best_pick() }
 
 fn stand_in(spring: Int, take holes: List<Hole>) -> Stand {
   var trees = Stand.new(holes)
@@ -38,13 +33,45 @@ test "it drills where its waiting starling will do best, once the hole is wide e
   expect last_pick(trees, [20]) == Pick { strength: 20, tree: :ash }
 }
 
-test "it would rather evict a rival's bird than its own" {
-  for owner in 0..2 {
+test "in any seat, it would rather evict any rival's bird than its own" {
+  players = each(2..5)
+  seat = each(0..players)
+  rival = each(0..players)
+  if rival == seat { return }
+  for (wren_owner, starling_owner) in [(seat, rival), (rival, seat)] {
     var trees = stand_in(6, [hole(:fir, 2), hole(:ash, 7)])
-    _ = trees.admit(card(1), owner)
-    _ = trees.admit(card(37), 1 - owner)
-    expect last_pick(trees, [40, 5]).strength == if owner == 0 { 40 } else { 5 }
+    _ = trees.admit(card(1), wren_owner)
+    _ = trees.admit(card(37), starling_owner)
+    pick = Outlook { ..last_turn(trees, [40, 5]), seat, players }.best_pick()
+    expect pick.strength == if wren_owner == seat { 40 } else { 5 }
   }
+}
+
+test "it harms any rival that it can, when that costs it nothing" {
+  players = each(2..5)
+  seat = each(0..players)
+  rival = each(0..players)
+  if rival == seat { return }
+
+  // The starling and the wren would each raise 5, but only one of them would evict the rival.
+  for (tenant, evictor) in [(1, 5), (37, 40)] {
+    var trees = stand_in(6, [hole(:oak, 2), hole(:ash, 7)])
+    _ = trees.admit(card(tenant), rival)
+    pick = Outlook { ..last_turn(trees, [40, 5]), seat, players }.best_pick()
+    expect pick.strength == evictor
+  }
+}
+
+test "it passes over a wren whose hole a later pick would take" {
+  outlook = last_turn(stand_in(6, [hole(:ash, 4)]), [41, 40, 5])
+  expect outlook.best_pick().strength == 5
+  expect Outlook { ..outlook, later_picks: 1 }.best_pick().strength == 41
+}
+
+test "it passes over a wren whose hole next year's birds would take" {
+  outlook = last_turn(stand_in(5, [hole(:ash, 4)]), [41, 5])
+  expect outlook.best_pick().strength == 5
+  expect Outlook { ..outlook, undealt: [card(40)] }.best_pick().strength == 41
 }
 
 test "it knows just what a person who counts the cards would" {
