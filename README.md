@@ -37,7 +37,7 @@ The game prints its rules when you sit down. On your turn, type a bird's number,
 - Scores start at 0, no pick changes them, and each summer adds just the broods of that player's nesting birds. The winners are exactly those with the highest score.
 
 **The players and the program**
-- A person's turn goes to just the pick that was read from their line, and a legal one is always taken. No other line uses up the turn, and no computer picks for them.
+- A person's turn goes to just the pick that was read from their line, and a legal one is always taken. No computer picks for them, no other line uses up the turn, and only `quit` or the end of the input gives up the game.
 - A computer always makes a legal pick, and never sees a hidden card. Two games with the same stand, flock, scores and turns, and the same cards left to deal, get the same pick, whichever flocks are to come. The cards left are just those that haven't been in a flock.
 - No option and no input makes the program panic in the middle of a game, or anywhere else. That doesn't cover running out of memory, or output that can't be written.
 
@@ -51,7 +51,7 @@ The game prints its rules when you sit down. On your turn, type a bird's number,
 - The story of a pick says what became of the newcomer, and of every bird that it moved.
 - Settling is compared with a slow model that acts out each eviction.
 - The starting holes, that the board hides nothing about them, that ties in the order of picks can go either way, and that a seed repeats a game.
-- Reading commands, and that a mistyped line, a hint or a `try` leaves the game and the turn as they were. Typing what a refusal advises does what was first asked.
+- Reading commands, and the replies to a mistyped line, a hint or a `try`. Typing what a refusal advises does what was first asked.
 - The exit codes, including 1 for input that can't be read.
 - The computer's judgment: in set positions, some of them from every seat, and by beating a player who only thinks of this summer in at least 28 games of 40.
 

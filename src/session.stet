@@ -27,6 +27,8 @@ fn explain(refusal: Refusal, command: Command) -> Text {
 // Makes the pick, and tells all that comes of it.
 fn draft(edit current: Game, seat: Seat, pick: Pick, verb: Str) {
   proved require current.phase() == :draft(seat)
+  claim before Game.draft(_, made) { made == pick }
+  claim if succeeds { current.turns == (old current.turns)[1..] }
 
   bird = pick.bird_in(current.flock)
   moves = current.draft(pick)
@@ -57,6 +59,11 @@ fn ask(current: Game, seat: Seat, edit input: io.Reader) -> Pick? {
     if command is some(:draft(pick)) and any bird in current.flock { game.is_pick_of(pick, bird) } {
       succeeds and result == pick
     }
+  }
+
+  // A mistyped line can't end the game either.
+  claim if succeeds and result is none {
+    last commands.parse(_) returned some(:quit) or last io.Reader.read_line returned none
   }
 
   say(board.for_turn(current, seat))
@@ -123,6 +130,9 @@ pub fn play(take start: Game, humans: Size) {
       last ask(seat: seat) returned typed and typed == pick
     }
   }
+
+  // No pick goes around those two claims.
+  claim never uses Game.draft except [draft]
 
   var current = start, input = io.stdin()
   welcome(current.scores.size, humans)
