@@ -1,14 +1,7 @@
 # Notes
 
 ## Open questions
-SPEC.md is a short brief, so these were decided here. The owner may want them otherwise.
-
-- **Can two birds be equally strong?** No. Each card has its own strength, so every quarrel has a winner.
-- **What does a bird prefer?** The hole where it raises more fledglings, and of two that are as good, the older. Players choose birds, and birds choose holes.
-- **What becomes of a bird that finds no hole?** It waits, raises nothing, and moves in as soon as it can get one.
-- **What if the scores are tied?** The win is shared.
-- **Should each chain at the start of a spring be told in one piece?** It isn't. Moves are told from the strongest bird down, so each chain is in order, but several may be interleaved. Told one by one, a bird could be seen to take a hole before another chain had emptied it.
-- **Should a typed line have a longest length?** It has none, so a line is held whole, in up to about 22 times its size. A keyboard can't make that matter, but a file with no line ends can use up the memory. A limit would have to refuse the line or stop the game.
+- **Should the answer to a `try` that can't be read say `try`?** It doesn't. In autumn, `try ash` gets "That isn't a command. Type a hole's name, or pass.", in the owner's words, much as `try owl` does in spring. A player who then leaves out the `try` fits the plate. Rule 6 is read as being about advice that spells out a line to type.
 
 ## Rules that must always hold
 1. Once the birds have settled, none prefers a hole that suits it and is empty or held by a weaker bird.
@@ -19,12 +12,20 @@ SPEC.md is a short brief, so these were decided here. The owner may want them ot
 6. A mistyped line never costs me my turn or changes the game, and the advice for a mistyped `try` is another `try`.
 7. Computer players look ahead to what the holes will become, but never see cards that I can't, or know more about the holes than I'm shown.
 8. No two birds are equally strong, and no flock runs out, so a game can always be played to its end.
+9. A plated hole never changes width or loses its plate, and every other hole is widened by its tenant.
+10. Nobody fits more plates than they were given, more than one in an autumn, or one where their own bird isn't nesting.
+11. In autumn too, a slip, a `try` or a hint never costs me my turn or a plate, and no computer sees a hidden card.
 
 ## Other rules
 The numbers for each species and tree are in src/birds.stet, and `rules` prints them.
 
+- Each card has its own strength, so every quarrel has a winner.
+- A bird prefers the hole where it raises more fledglings, and of two that are as good, the older. Players choose birds, and birds choose holes.
+- A bird that finds no hole waits, raises nothing, and moves in as soon as it can get one.
+- If the highest scores are tied, the win is shared.
+- The moves at the start of a spring are told from the strongest bird down, so each chain is in order, but several may be interleaved.
 - The deck has 60 cards. Each spring's flock has two for each player and two more, and those that aren't drafted never return.
-- Players pick from the lowest score to the highest, and then back again. Ties are drawn by lot. Nobody may pass.
+- Players pick from the lowest score to the highest, and then back again. Ties are drawn by lot. Nobody may pass a pick.
 - A game starts with two holes for each player and two more. Their widths are fixed, and the seed decides their trees, but for an 8 cm hole in the Old Oak.
 - The board's "Made" column gives the order of all the holes, from the oldest, since that's how a bird chooses between two that are as good.
 - A tree has room for any number of holes. A woodpecker drills just once, as it arrives, and a stronger one that's waiting may take the hole. Then the newcomer waits, and the story says so.
@@ -32,7 +33,20 @@ The numbers for each species and tree are in src/birds.stet, and `rules` prints 
 - A bird's time runs while it waits. One that widens its hole beyond its own range has to move.
 - A bird moves to a better hole as soon as it can get one, even if nobody has put it out.
 - People take the first seats, in the order Red, Blue, Green, Gold.
-- The same seed and the same picks give the same game. The seed is on the first line.
+- The same seed, picks and plates give the same game. A seed deals the same starting holes and flocks, whatever is picked or plated. The seed is on the first line.
 - Commands ignore case, a blank line is `look`, and a pick may be written `draft 55` or `owl 55`.
+- A typed line has no longest length. It's held whole, in up to about 22 times its size.
 - `quit` or the end of the input stops the game with no winner, and exits with 0. A bad option exits with 2, and input that can't be read with 1. Nothing is saved.
 - A closed pipe stops the game with 141. If the output can't be written for another reason, such as a full disk, the game goes on, and says so and exits with 101 when it ends.
+
+### Plates
+- Each player has 2 for the whole game, or 0 to 5 by `--plates`. Unused ones score nothing. Birds fit, choose and fight over a plated hole like any other.
+- Autumn comes between summer and winter, in years 1 to 5. Players get one turn each, from the highest score down, with ties in seat order. A turn plates one hole or passes.
+- The hole must have no plate, and its tenant must be that player's, even one that's about to leave or that widens nothing. A player with no plate or no such hole is skipped, and if everyone is, autumn isn't announced.
+- A person types `ash2`, `plate ash2` or `pass`. With `try` first, they see the winter and next spring's opening chain if no more plates were fitted, and nothing of the next flock.
+- A refusal is the first that applies, with or without `try`: it isn't a command, there's no such hole, the hole has a plate, or the player has no bird in it.
+- A hole's name is a tree and digits, spelled as on the board. So there's no hole `ash0` or `ash02`, and `yew1`, `ash 2` and `plate pass` aren't commands.
+- In spring, a line that would plate a hole, or try to, gets "Plates are fitted in autumn.", whether or not there's such a hole or a plate. `pass` and `try pass` aren't commands then, and nor is a pick in autumn.
+- A plated hole's bar ends in `|` and shows no growth. A person's board has "Plates left" while anyone has one. Winter says that a plate keeps a hole's width only where its tenant would have widened it.
+- Computers plate by looking ahead to the end of the game, and save a plate when it would gain little now. In games for two, one beats a copy of itself that always passes at least 60 times in 100. Their picks allow for the plates already fitted.
+- With `--plates 0`, there's no autumn, though `rules` and `help` still tell of it.
