@@ -10,11 +10,13 @@ pub fn columns(rows: [List<Text>]) -> List<Text> {
   unicode.format_table(rows, []).lines().map(line => "  {line.trim_end()}")
 }
 
-// Draws a # for each cm of the entrance, and a + for each that its tenant will add.
+// Draws a # for each cm of the entrance, and then a + for each that its tenant will add, or a | for
+// a plate.
 fn entrance(trees: Stand, id: HoleId) -> List<Text> {
   proved require id < trees.holes.size
 
   now = trees.holes[id].width
+  if trees.holes[id].has_plate { return ["{"#".repeat(now)}|", "{now}"] }
   next = if trees.spring < game.springs { trees.next_width(id) } else { now }
   ["{"#".repeat(now)}{"+".repeat(next - now)}", if next > now { "{now} > {next}" } else { "{now}" }]
 }

@@ -48,6 +48,14 @@ test "no widening is promised in the last spring" {
   expect holes(trees)[1] == "  ash1  1st   ####      4   Red's starling 40  5       the end"
 }
 
+test "a plated hole's bar ends in |, and shows no growth" {
+  var trees = small_stand()
+  trees.fit_plate(0)
+  trees.fit_plate(1)
+  expect entrance(trees, 0) == ["##|", "2"] and entrance(trees, 1) == ["#######|", "7"]
+  expect entrance(trees, 2) == ["####+", "4 > 5"]
+}
+
 test "each bird in the flock is shown with what it would do" {
   expect flock(small_stand(), [card(55), card(30), card(1)], 0) == [
     "  Flock          Needs    If you draft it now",

@@ -2,7 +2,7 @@
 import ./birds { Bird, Brood, Tree }
 
 // `maker` is the woodpecker that drilled it, unless it's older than the game.
-pub data Hole { tree: Tree, width: Size, maker: Bird? = none }
+pub data Hole { tree: Tree, width: Size, maker: Bird? = none, has_plate: Bool = false }
 
 // A hole's position in the list of holes, which runs from the oldest to the newest.
 pub type HoleId = Size

@@ -15,11 +15,19 @@ pub type Stand {
   claim nesting.is_well_housed(@holes, @residents)
   claim nesting.is_settled(@holes, @residents)
   claim every method { only_widened((old self).holes, @holes) }
+  claim every method { plates_hold((old self).holes, @holes) }
 
 // Every hole is still there, in the same tree, and at least as wide as it was.
 pub spec fn only_widened(before: [Hole], after: [Hole]) -> Bool {
   after.size >= before.size and every id in 0..before.size {
     after[id].width >= before[id].width and after[id].tree == before[id].tree
+  }
+}
+
+// Every plated hole still has its plate, and the width that it had.
+pub spec fn plates_hold(before: [Hole], after: [Hole]) -> Bool {
+  after.size >= before.size and every id in 0..before.size {
+    if before[id].has_plate { after[id].has_plate and after[id].width == before[id].width }
   }
 }
 
@@ -48,7 +56,16 @@ pub fn Stand.fledglings(self, owner: Seat) -> Size {
 pub fn Stand.next_width(self, id: HoleId) -> Size {
   require id < @holes.size
 
+  if @holes[id].has_plate { return @holes[id].width }
   @holes[id].width + (@tenant(id)?.bird.species.widens else 0)
+}
+
+// From now on, the hole keeps its width.
+pub fn Stand.fit_plate(edit self, id: HoleId) {
+  require id < @holes.size
+  claim is_plating(old self, self, id)
+
+  @holes[id].has_plate = true
 }
 
 // A bird arrives, drills a hole if it's given a tree, and everyone settles.
@@ -67,7 +84,8 @@ pub fn Stand.admit(edit self, bird: Bird, owner: Seat, drill_in: Tree? = none) -
   chain.resettle(@holes, edit @residents)
 }
 
-// Tenants widen their holes, birds whose time is up leave, and the rest settle again.
+// Tenants widen the holes that have no plate, birds whose time is up leave, and the rest settle
+// again.
 pub fn Stand.pass_year(edit self) -> List<Move> {
   proved require @spring < Size.largest()
   claim terminates
@@ -106,6 +124,16 @@ pub spec fn is_arrival(
     }
 }
 
+// This hole has a plate now, and nothing else has changed.
+pub spec fn is_plating(before: Stand, after: Stand, plated: Int) -> Bool {
+  after.spring == before.spring
+    and after.residents == before.residents
+    and after.holes.size == before.holes.size
+    and every id, hole in before.holes {
+      after.holes[id] == Hole { ..hole, has_plate: hole.has_plate or id == plated }
+    }
+}
+
 // The holes have been widened, just the birds whose time was up have left, and `moves` tells all
 // that came of it.
 pub spec fn is_winter(before: Stand, after: Stand, moves: [Move]) -> Bool {
@@ -124,17 +152,21 @@ spec fn is_told_in_full(before: [Resident], after: [Resident], moves: [Move]) ->
 
 spec fn new_holes(bird: Bird, drill_in: Tree?) -> [Hole] {
   tree = drill_in else return []
-  [Hole { tree, width: 3, maker: bird }]
+  [Hole { tree, width: 3, maker: bird, has_plate: false }]
 }
 
-// Each hole gains just what its tenant adds, and an empty one stays as it was.
+// Each hole gains just what its tenant adds, and one that's empty or plated stays as it was.
 spec fn widened_by_tenants(before: [Hole], residents: [Resident], after: [Hole]) -> Bool {
   after.size == before.size and every id, hole in before {
     after[id].tree == hole.tree
       and after[id].maker == hole.maker
+      and after[id].has_plate == hole.has_plate
       and (after[id].width == hole.width or any tenant in residents { tenant.home == id })
       and every tenant in residents {
-        if tenant.home == id { after[id].width == hole.width + tenant.bird.species.widens }
+        if tenant.home == id {
+          after[id].width
+            == hole.width + if hole.has_plate { 0 } else { tenant.bird.species.widens }
+        }
       }
   }
 }

@@ -47,7 +47,26 @@ test "a tenant widens its hole in its last winter too, and a waiting bird widens
   expect stand.residents.is_empty() and stand.holes == [hole(:ash, 7), hole(:fir, 2)]
 }
 
-type Happening = arrival(Card, Tree) | year
+test "a plate keeps a starling out of a woodpecker's hole, and other holes widen" {
+  var stand = Stand.new([hole(:fir, 7)])
+  _ = stand.admit(card(20), 0, :ash)
+  _ = stand.admit(card(40), 1)
+  stand.fit_plate(1)
+  _ = stand.pass_year()
+  expect stand.holes.map(each_hole => each_hole.width) == [9, 3]
+  expect stand.home_of(20) == 1 and stand.home_of(40) is none
+}
+
+test "a plate outlasts its first tenant, and stops no eviction" {
+  var stand = Stand.new([hole(:ash, 4)])
+  _ = stand.admit(card(20), 0)
+  stand.fit_plate(0)
+  expect stand.admit(card(40), 1).map(move => move.to) == [0, none]
+  for _ in 0..4 { _ = stand.pass_year() }
+  expect stand.holes == [Hole { tree: :ash, width: 4, has_plate: true }]
+}
+
+type Happening = arrival(Card, Tree) | plate(Size) | year
 
 test "the tenants are the model's, and replaying the moves leads to them" (
   sites: List<Site>,
@@ -62,6 +81,7 @@ test "the tenants are the model's, and replaying the moves leads to them" (
         homes[strength] = none
         moves = stand.admit(card(strength), 0, if card(strength).drills() { tree } else { none })
       }
+      :plate(id) => if id < stand.holes.size { stand.fit_plate(id) }
       :year => moves = stand.pass_year()
     }
 

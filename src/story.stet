@@ -79,10 +79,13 @@ pub fn winter(before: Stand, after: Stand) -> List<Text> {
 
   var lines: List<Text> = ["Winter {before.spring}."]
   for id, hole in before.holes {
+    tenant = before.tenant(id) else continue
+    place = names.hole(before, id)
     width = after.holes[id].width
-    if width > hole.width and before.tenant(id) is some(tenant) {
-      place = names.hole(before, id)
+    if width > hole.width {
       lines.push("  {names.resident(tenant)} has widened {place} from {hole.width} to {width} cm.")
+    } else if hole.has_plate and tenant.bird.species.widens > 0 {
+      lines.push("  A plate keeps {place} at {width} cm.")
     }
   }
 

@@ -74,6 +74,16 @@ test "a winter in which nothing happens says so" {
   expect winter(before, after) == ["Winter 1.", "  Nothing changes."]
 }
 
+test "winter tells of a plate only where a tenant would have widened the hole" {
+  var before = Stand.new([hole(:elm, 2), hole(:fir, 9), hole(:ash, 5)])
+  _ = before.admit(card(9), 0)
+  _ = before.admit(card(40), 1)
+  for id in 0..3 { before.fit_plate(id) }
+  var after = copy before
+  _ = after.pass_year()
+  expect winter(before, after) == ["Winter 1.", "  A plate keeps ash1 at 5 cm."]
+}
+
 test "the turn of the year tells of widening, leaving and moving" {
   var trees = Stand.new([hole(:ash, 5), hole(:elm, 2), hole(:fir, 2)])
   _ = trees.admit(card(40), 0)
