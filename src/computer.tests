@@ -76,8 +76,8 @@ test "it passes over a wren whose hole next year's birds would take" {
 
 test "it knows just what a person who counts the cards would" {
   players = each(2..5)
-  var current = Game.new(players, 11), seen = Set<Bird>()
-  while not current.is_over {
+  var current = Game.new(players, 11, 0), seen = Set<Bird>()
+  while current.phase() != :over {
     seen.extend(current.flock)
     while current.phase() is :draft(seat) {
       counted = Outlook {
@@ -93,7 +93,8 @@ test "it knows just what a person who counts the cards would" {
       _ = current.draft(game.legal_picks(current.flock)[0])
     }
 
-    _ = current.end_spring()
+    current.end_spring()
+    if current.phase() is :winter { _ = current.end_autumn() }
   }
 }
 
@@ -110,12 +111,14 @@ test "it usually beats a player who only thinks of this summer" {
   set_time_limit(120s)
   var wins = 0
   for seed in 0..40 {
-    var current = Game.new(2, u64(seed))
+    var current = Game.new(2, u64(seed), 0)
     loop {
-      _ = match current.phase() {
-        :draft(0) => current.draft(choose(current))
-        :draft(seat) => current.draft(shortsighted_pick(current, seat))
+      match current.phase() {
+        :draft(0) => _ = current.draft(choose(current))
+        :draft(seat) => _ = current.draft(shortsighted_pick(current, seat))
         :summer => current.end_spring()
+        :autumn(_) => current.fit(:pass)
+        :winter => _ = current.end_autumn()
         :over => break
       }
     }

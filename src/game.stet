@@ -1,8 +1,8 @@
-// The draft, the springs and the score.
+// The draft, the plates, the seasons and the score.
 import random
 import ./birds { Bird, Tree }
 import ./chain { Move }
-import ./nesting { Hole, Seat }
+import ./nesting { Hole, HoleId, Seat }
 import ./stand { Stand }
 
 pub const springs = 6
@@ -16,6 +16,9 @@ const spare_birds = 2
 // The deck has just enough cards for four.
 pub type PlayerCount = Int where 2 <= it <= 4
 
+// A player can fit one plate in each of the five autumns.
+pub type PlateCount = Int where 0 <= it <= 5
+
 // The holes that a game starts with, two for each player and two more. The first is in the Old Oak.
 const starting_widths = [8, 3, 5, 4, 2, 6, 3, 7, 4, 2]
 
@@ -23,7 +26,13 @@ const starting_widths = [8, 3, 5, 4, 2, 6, 3, 7, 4, 2]
 pub data Pick { strength: Int, tree: Tree? = none }
 
 pub type Refusal = not_in_flock(Int) | needs_tree(Bird) | cannot_drill(Bird)
-pub type Phase = draft(Seat) | summer | over
+
+// What a player does with a turn in autumn.
+pub type Fitting = plate(HoleId) | pass
+
+// The summer is scored as spring ends, and winter passes as autumn ends.
+pub type Season = spring | autumn | over
+pub type Phase = draft(Seat) | summer | autumn(Seat) | winter | over
 
 pub type Game {
   pub readonly stand: Stand,
@@ -31,7 +40,9 @@ pub type Game {
   pub readonly flock: List<Bird>,    // the birds that can still be drafted this spring
   pub readonly turns: List<Seat>,    // who is still to pick this spring, in order
   pub readonly undealt: List<Bird>,  // in order of strength, so it gives nothing away
-  pub readonly is_over: Bool,
+  pub readonly season: Season,
+  pub readonly plates: List<PlateCount>,  // how many each player has left
+  pub readonly fitters: List<Seat>,       // who is still to have a turn this autumn, in order
   rng: random.Rng,
 }
   claim are_all_different(@stand, @flock, @undealt)
@@ -39,18 +50,29 @@ pub type Game {
   claim every seat in @turns { seat < @scores.size }
   claim every resident in @stand.residents { resident.owner < @scores.size }
   claim every score in @scores {
-    score <= stand.most_fledglings * if @is_over { springs } else { @stand.spring - 1 }
+    score
+      <= stand.most_fledglings * if @season is :spring { @stand.spring - 1 } else { @stand.spring }
   }
+
+  // Birds are drafted in spring, and plates are fitted in autumn, which the last year doesn't have.
+  claim @turns.is_empty() or @season is :spring
+  claim @fitters.is_empty() or @season is :autumn
+  claim if @season is :autumn { @stand.spring < springs }
+
+  // Nobody has two turns in an autumn, or a turn without a plate to fit.
+  claim @plates.size == @scores.size and @fitters.all_distinct(seat => seat)
+  claim every seat in @fitters { seat < @plates.size and @plates[seat] > 0 }
 
   // No flock runs out, and the deck has a full one for each spring to come.
   claim @flock.size == @turns.size + 2
   claim @undealt.size >= (springs - @stand.spring) * flock_size(@scores.size)
   claim every method { stand.only_widened((old self).stand.holes, @stand.holes) }
+  claim every method { stand.plates_hold((old self).stand.holes, @stand.holes) }
   claim every method except [end_spring] { @scores == (old self).scores }
 
-pub fn Game.new(players: PlayerCount, seed: u64) -> Game {
+pub fn Game.new(players: PlayerCount, seed: u64, plates_each: PlateCount) -> Game {
   claim result.scores.size == players and every score in result.scores { score == 0 }
-  claim result.stand.spring == 1 and result.stand.residents.is_empty() and not result.is_over
+  claim result.stand.spring == 1 and result.stand.residents.is_empty() and result.season is :spring
   claim is_fair_order(result.scores, result.turns)
   claim is_dealt(birds.deck(), result.flock, result.undealt)
 
@@ -59,7 +81,8 @@ pub fn Game.new(players: PlayerCount, seed: u64) -> Game {
   scores: List<Size> = List.filled(players, 0)
   turns = order_of_picks(scores, edit rng)
   flock = deal(edit undealt, turns.size + spare_birds, edit rng)
-  Game { stand: trees, scores, flock, turns, undealt, is_over: false, rng }
+  plates = List.filled(players, plates_each)
+  Game { stand: trees, scores, flock, turns, undealt, season: :spring, plates, fitters: [], rng }
 }
 
 fn starting_holes(players: PlayerCount, edit rng: random.Rng) -> List<Hole> {
@@ -83,6 +106,16 @@ fn order_of_picks(scores: [Size], edit rng: random.Rng) -> List<Seat> {
   order + order.reversed()
 }
 
+// The leader goes first, and ties go by seat. Those with no plate or no hole for one are skipped.
+fn order_of_fitters(trees: Stand, scores: [Size], plates: [PlateCount]) -> List<Seat> {
+  proved require plates.size == scores.size
+
+  seats: List<Seat> = List.filled_by(scores.size, seat => seat)
+  seats
+    .filter(seat => plates[seat] > 0 and not trees.holes_to_plate(seat).is_empty())
+    .sorted_by(seat => (-scores[seat], seat))
+}
+
 // Takes a flock out of the deck, and returns it from the strongest bird down.
 fn deal(edit undealt: List<Bird>, count: Size, edit rng: random.Rng) -> List<Bird> {
   proved require birds.is_weakest_first(undealt), count <= undealt.size
@@ -104,13 +137,18 @@ fn deal(edit undealt: List<Bird>, count: Size, edit rng: random.Rng) -> List<Bir
 
 pub fn Game.phase(self) -> Phase {
   claim match result {
-    :draft(seat) => not @is_over and @turns.size > 0 and seat == @turns[0]
-    :summer => not @is_over and @turns.size == 0
-    :over => @is_over
+    :draft(seat) => @season is :spring and @turns.size > 0 and seat == @turns[0]
+    :summer => @season is :spring and @turns.size == 0
+    :autumn(seat) => @season is :autumn and @fitters.size > 0 and seat == @fitters[0]
+    :winter => @season is :autumn and @fitters.size == 0
+    :over => @season is :over
   }
 
-  if @is_over { return :over }
-  if @turns.first() is some(seat) { :draft(seat) } else { :summer }
+  match @season {
+    :spring => if @turns.first() is some(seat) { :draft(seat) } else { :summer }
+    :autumn => if @fitters.first() is some(seat) { :autumn(seat) } else { :winter }
+    :over => :over
+  }
 }
 
 // Returns the bird that's picked, or fails with what's wrong with the pick.
@@ -149,7 +187,7 @@ pub fn Game.draft(edit self, pick: Pick) -> List<Move> {
       and (found.species is :woodpecker) == (pick.tree is not none))
   claim if fails { identical(self, old self) }
   claim if succeeds { @turns == (old @turns)[1..] }
-  claim @undealt == old @undealt and @is_over == old @is_over
+  claim @undealt == old @undealt and @season == old @season
 
   // The picked bird, and it alone, leaves the flock and joins the stand as this player's.
   claim if succeeds {
@@ -165,31 +203,47 @@ pub fn Game.draft(edit self, pick: Pick) -> List<Move> {
   @stand.admit(bird, @turns.remove(0), pick.tree)
 }
 
-// Scores the summer's fledglings, and then either ends the game or begins the next spring. Returns
-// the moves that the new spring begins with.
-pub fn Game.end_spring(edit self) -> List<Move> {
+// Scores the summer's fledglings, and then either ends the game or begins the autumn.
+pub fn Game.end_spring(edit self) {
   require @phase() is :summer
-  claim @is_over == (old @stand.spring >= springs)
+  claim @season == if @stand.spring >= springs { Season.over } else { Season.autumn }
   claim @scores.size == old @scores.size
   claim every seat in 0..@scores.size {
     @scores[seat] == (old @scores)[seat] + raised_by(old @stand, seat)
   }
 
-  claim if @is_over {
-    @stand == old @stand and result.is_empty()
-  } else {
-    stand.is_winter(old @stand, @stand, result)
-      and is_fair_order(@scores, @turns)
-      and is_dealt(old @undealt, @flock, @undealt)
-  }
+  claim @stand == old @stand and @undealt == old @undealt
 
   for seat, edit score in @scores { score += @stand.fledglings(seat) }
   if @stand.spring >= springs {
-    @is_over = true
-    return []
+    @season = :over
+    return
   }
 
+  @season = :autumn
+  @fitters = order_of_fitters(@stand, @scores, @plates)
+}
+
+// The player whose turn it is in autumn plates a hole, or passes.
+pub fn Game.fit(edit self, fitting: Fitting) {
+  require not @fitters.is_empty()
+  require if fitting is :plate(id) { @stand.holes_to_plate(@fitters[0]).has(id) }
+
+  seat = @fitters.remove(0)
+  if fitting is :plate(id) {
+    @plates[seat] -= 1
+    @stand.fit_plate(id)
+  }
+}
+
+// Passes the winter, and begins the next spring. Returns the moves that it begins with.
+pub fn Game.end_autumn(edit self) -> List<Move> {
+  require @phase() is :winter
+  claim @season is :spring and stand.is_winter(old @stand, @stand, result)
+  claim is_fair_order(@scores, @turns) and is_dealt(old @undealt, @flock, @undealt)
+
   moves = @stand.pass_year()
+  @season = :spring
   @turns = order_of_picks(@scores, edit @rng)
   @flock = deal(edit @undealt, @turns.size + spare_birds, edit @rng)
   moves

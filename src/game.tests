@@ -1,7 +1,14 @@
-import ./samples { card }
+import ./samples { card, hole }
 
 fn Game.draft_strongest(edit self) {
   while @phase() is :draft(_) { _ = @draft(legal_picks(@flock)[0]) }
+}
+
+// Plays from the end of a draft to the next spring, and fits every plate that can be fitted.
+fn Game.finish_year(edit self) {
+  @end_spring()
+  while @phase() is :autumn(seat) { @fit(:plate(@stand.holes_to_plate(seat)[0])) }
+  if @phase() is :winter { _ = @end_autumn() }
 }
 
 test "a pick names a bird in the flock, and a tree only for a woodpecker" {
@@ -18,7 +25,7 @@ test "a game starts with a hole in every tree, and one for an owl in the Old Oak
   players: PlayerCount,
   seed: u64,
 ) {
-  holes = Game.new(players, seed).stand.holes
+  holes = Game.new(players, seed, 2).stand.holes
   expect holes.size == 2 * players + 2 and holes[0] == Hole { tree: :oak, width: 8 }
   expect Tree.all.all(tree => holes.any(hole => hole.tree == tree))
 }
@@ -35,25 +42,54 @@ test "a tie for the first pick may go either way" {
 }
 
 test "a tie for the lead is shared" {
-  var game = Game.new(3, 1)
+  var game = Game.new(3, 1, 2)
   game.scores = [7, 3, 7]
   expect game.leaders() == [0, 2]
 }
 
-test "the seed decides the flocks, whatever is drafted" (seed: u64) {
-  var one = Game.new(2, seed), other = Game.new(2, seed)
-  one.draft_strongest()
-  while other.phase() is :draft(_) { _ = other.draft(legal_picks(other.flock).reversed()[0]) }
-  _ = one.end_spring()
-  _ = other.end_spring()
-  expect one.flock == other.flock
+test "the seed decides the flocks, whatever is drafted or plated" (seed: u64) {
+  var one = Game.new(2, seed, 0), other = Game.new(2, seed, 5)
+  expect one.stand == other.stand
+  for _ in 0..6 {
+    expect one.flock == other.flock
+    one.draft_strongest()
+    while other.phase() is :draft(_) { _ = other.draft(legal_picks(other.flock).reversed()[0]) }
+    one.finish_year()
+    other.finish_year()
+  }
+}
+
+test "autumn goes from the leader down, with ties in seat order, and skips who can't plate" {
+  var trees = Stand.new(List.filled(4, hole(:elm, 3)))
+  for seat in 0..4 { _ = trees.admit(card(9 - seat), seat) }
+  expect order_of_fitters(trees, [4, 9, 4, 9], [1, 1, 1, 1]) == [1, 3, 0, 2]
+  expect order_of_fitters(trees, [4, 9, 4, 9], [1, 0, 5, 1]) == [3, 0, 2]
+
+  // Seat 3's only bird is put out, and seat 2's is moved to a hole that has a plate.
+  trees.fit_plate(3)
+  _ = trees.admit(card(10), 0)
+  expect order_of_fitters(trees, [4, 9, 4, 9], [1, 1, 1, 1]) == [1, 0]
+}
+
+test "a plate is spent on one hole, a pass spends nothing, and either ends the turn" {
+  var game = Game.new(2, 5, 2)
+  game.draft_strongest()
+  game.end_spring()
+  [first, second] = copy game.fitters else panic("both players have a nest")
+  id = game.stand.holes_to_plate(first)[0]
+  game.fit(:plate(id))
+  expect game.phase() == :autumn(second)
+  game.fit(:pass)
+  expect game.phase() == :winter and game.plates[first] == 1 and game.plates[second] == 2
+  expect game.stand.holes[id].has_plate and game.stand.holes.count(one => one.has_plate) == 1
 }
 
 test "any game lasts six springs, with twelve birds each and no card dealt twice" (
   players: PlayerCount,
   seed: u64,
+  plates: PlateCount,
 ) {
-  var game = Game.new(players, seed), rng = random.stream(seed, 1), dealt = List<Bird>()
+  var game = Game.new(players, seed, plates), rng = random.stream(seed, 1), dealt = List<Bird>()
   var drafted = List.filled(players, 0), raised = List.filled(players, 0)
   for _ in 0..6 {
     expect game.flock.size == 2 * players + 2
@@ -72,7 +108,8 @@ test "any game lasts six springs, with twelve birds each and no card dealt twice
       if game.stand.tenant(id) is some(tenant) { raised[tenant.owner] += hole.brood(tenant.bird) }
     }
 
-    _ = game.end_spring()
+    game.finish_year()
+    expect game.stand.holes.count(one => one.has_plate) + game.plates.sum() == players * plates
   }
 
   expect game.phase() == :over and Set.of(dealt).size == dealt.size

@@ -21,7 +21,7 @@ fn main() -> u8 {
   options = cli.read<Options>("old-oak") catch e { return cli.report(e) }
   seed = options.seed else u64(Random.below(1_000_000))
   Console.print("Tenants of the Old Oak (seed {seed})")
-  session.play(Game.new(options.players, seed), options.humans) catch e {
+  session.play(Game.new(options.players, seed, 0), options.humans) catch e {
     return io.report(1, "old-oak: {e}")
   }
 

@@ -87,7 +87,7 @@ test "a player who does as a refusal advises gets what they first asked for" (se
     with scenarios {
   with_tool(() => {
     arguments = "--players 2 --humans 2 --seed {seed}"
-    for bird in Game.new(2, seed).flock {
+    for bird in Game.new(2, seed, 2).flock {
       for (command, verb) in [("", "drafts"), ("draft", "drafts"), ("try", "could draft")] {
         mistyped = "{command} {bird.strength} {if bird.drills() { "" } else { "elm" }}\n"
         advice = run_command(arguments, input: mistyped).stdout.split('"').get(1)

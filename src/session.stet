@@ -99,12 +99,18 @@ fn end_spring(edit current: Game) {
   proved require current.phase() is :summer
 
   before = copy current
-  moves = current.end_spring()
+  current.end_spring()
   say([""])
   say(board.holes(before.stand))
   say(story.summer(before, current))
-  if current.is_over { return }
-  say(story.winter(before.stand, current.stand))
+}
+
+fn end_autumn(edit current: Game) {
+  proved require current.phase() is :winter
+
+  before = copy current.stand
+  moves = current.end_autumn()
+  say(story.winter(before, current.stand))
   say(story.spring(current, moves))
 }
 
@@ -152,6 +158,8 @@ pub fn play(take start: Game, humans: Size) {
         draft(edit current, seat, pick, "drafts") catch _ { panic("the pick was checked") }
       }
       :summer => end_spring(edit current)
+      :autumn(_) => current.fit(:pass)
+      :winter => end_autumn(edit current)
       :over => break
     }
   }

@@ -60,6 +60,21 @@ pub fn Stand.next_width(self, id: HoleId) -> Size {
   @holes[id].width + (@tenant(id)?.bird.species.widens else 0)
 }
 
+// Returns the holes that have no plate and where this player's birds nest, from the oldest.
+pub fn Stand.holes_to_plate(self, owner: Seat) -> List<HoleId> {
+  claim every id in result { may_plate(self, owner, id) }
+  claim every id in 0..@holes.size {
+    if may_plate(self, owner, id) { result.has(id) }
+  }
+
+  var ids = List<HoleId>()
+  for id, hole in @holes {
+    if not hole.has_plate and @tenant(id)?.owner == owner { ids.push(id) }
+  }
+
+  ids
+}
+
 // From now on, the hole keeps its width.
 pub fn Stand.fit_plate(edit self, id: HoleId) {
   require id < @holes.size
@@ -122,6 +137,12 @@ pub spec fn is_arrival(
       joined = before.residents[..rank] + [newcomer] + before.residents[rank..]
       is_told_in_full(joined, after.residents, moves)
     }
+}
+
+pub spec fn may_plate(trees: Stand, owner: Int, id: Int) -> Bool {
+  0 <= id < trees.holes.size
+    and not trees.holes[id].has_plate
+    and any resident in trees.residents { resident.home == id and resident.owner == owner }
 }
 
 // This hole has a plate now, and nothing else has changed.

@@ -51,8 +51,8 @@ test "the story of a pick says what became of the newcomer, and of every bird th
   players: game.PlayerCount,
   seed: u64,
 ) {
-  var current = Game.new(players, seed), rng = random.stream(seed, 1)
-  while not current.is_over {
+  var current = Game.new(players, seed, 0), rng = random.stream(seed, 1)
+  while current.phase() != :over {
     while current.phase() is :draft(_) {
       before = copy current.stand.residents
       pick = rng.choice(game.legal_picks(current.flock)) else panic("the flock is empty")
@@ -63,7 +63,8 @@ test "the story of a pick says what became of the newcomer, and of every bird th
       }
     }
 
-    _ = current.end_spring()
+    current.end_spring()
+    if current.phase() is :winter { _ = current.end_autumn() }
   }
 }
 
@@ -104,6 +105,6 @@ test "the turn of the year tells of widening, leaving and moving" {
 }
 
 test "a tie is told as a shared win" {
-  expect ending(Game.new(3, 1))
+  expect ending(Game.new(3, 1, 0))
     == ["", "Fledglings raised: Red 0, Blue 0, Green 0.", "Red, Blue and Green share the win!"]
 }
