@@ -1,13 +1,17 @@
-// The computer player. It tries each pick, and runs the stand forward to the end of the game, so a
-// bird is worth whatever the holes will have become in each spring that it's there.
+// The computer player. It tries each pick or plate, and runs the stand forward to the end of the
+// game, so a bird is worth whatever the holes will have become in each spring that it's there.
 import random
 import ./birds { Bird, Tree }
-import ./game { Game, Pick }
+import ./game { Fitting, Game, Pick, PlateCount }
 import ./nesting { Seat }
 import ./stand { Stand }
 
-// How many possible futures each pick is tried in.
+// How many possible futures each pick or plate is tried in.
 const future_count = 16
+
+// A plate that could be fitted later is saved, unless it gains this many fledglings on the average
+// rival.
+const worthwhile_gain = 3
 
 // What every player can see. The computer plans from this alone, so it can't know the next flock.
 type Outlook {
@@ -31,6 +35,19 @@ fn Outlook.of(current: Game) -> Outlook {
     seat: current.turns[0],
     players: current.scores.size,
     later_picks: current.turns.size - 1,
+  }
+}
+
+fn Outlook.in_autumn(current: Game) -> Outlook {
+  require not current.fitters.is_empty()
+
+  Outlook {
+    stand: current.stand,
+    flock: current.flock,
+    undealt: current.undealt,
+    seat: current.fitters[0],
+    players: current.scores.size,
+    later_picks: 0,
   }
 }
 
@@ -86,20 +103,31 @@ fn Outlook.lead_after(self, pick: Pick, future: Future) -> Int {
   proved require any bird in @flock { game.is_pick_of(pick, bird) }
   claim result.abs() <= most_lead * game.springs
 
-  // Guessed birds drill, widen and evict, but they belong to an empty seat and score for nobody.
-  nobody = @players
   bird = pick.bird_in(@flock) catch _ { panic("only legal picks are tried") }
-  var trees = copy @stand, lead = 0, dealt = 0
+  var trees = copy @stand
   var arrivals = future.this_spring.filter(arrival => arrival.bird != bird)
   arrivals.truncate(@later_picks)
 
   _ = trees.admit(bird, @seat, pick.tree)
+  @lead_from(trees, arrivals, future.later)
+}
+
+// Returns how far this player gets ahead, from the spring that `start` is in to the last. `soon`
+// are the birds that have still to arrive in that spring.
+fn Outlook.lead_from(self, take start: Stand, take soon: List<Arrival>, later: [Arrival]) -> Int {
+  proved require 1 <= start.spring <= game.springs and can_arrive(start, soon, later)
+  proved require later.all_distinct(arrival => arrival.bird.strength)
+  claim result.abs() <= most_lead * game.springs
+
+  // Guessed birds drill, widen and evict, but they belong to an empty seat and score for nobody.
+  nobody = @players
+  var trees = start, arrivals = soon, lead = 0, dealt = 0
   loop {
     invariant trees.spring <= game.springs and lead.abs() <= most_lead * (trees.spring - 1)
-    invariant dealt <= future.later.size and can_arrive(trees, arrivals, future.later[dealt..])
+    invariant dealt <= later.size and can_arrive(trees, arrivals, later[dealt..])
 
     for at, arrival in arrivals {
-      invariant can_arrive(trees, arrivals[at..], future.later[dealt..])
+      invariant can_arrive(trees, arrivals[at..], later[dealt..])
 
       _ = trees.admit(arrival.bird, nobody, arrival.drill_in)
     }
@@ -107,7 +135,7 @@ fn Outlook.lead_after(self, pick: Pick, future: Future) -> Int {
     lead += @summer_lead(trees)
     if trees.spring >= game.springs { return lead }
     _ = trees.pass_year()
-    arrivals = copy future.later[dealt..].first_items(game.picks_each * @players)
+    arrivals = copy later[dealt..].first_items(game.picks_each * @players)
     dealt += arrivals.size
   }
 }
@@ -128,6 +156,55 @@ pub fn choose(current: Game) -> Pick uses nothing {
   claim any bird in current.flock { game.is_pick_of(result, bird) }
 
   Outlook.of(current).best_pick()
+}
+
+// Returns how far this player gets ahead in the springs to come, if no other plate is fitted.
+fn Outlook.lead_after_fitting(self, fitting: Fitting, future: Future) -> Int {
+  proved require is_possible(self, future) and @stand.spring < game.springs
+  proved require if fitting is :plate(id) { id < @stand.holes.size }
+  claim result.abs() <= most_lead * game.springs
+
+  var trees = copy @stand
+  if fitting is :plate(id) { trees.fit_plate(id) }
+  _ = trees.pass_year()
+  soon = future.later.first_items(game.picks_each * @players)
+  @lead_from(trees, copy soon, future.later[soon.size..])
+}
+
+fn Outlook.best_fitting(self, plates: PlateCount) -> Fitting {
+  proved require @stand.spring < game.springs
+  claim terminates
+  claim if result is :plate(id) { stand.may_plate(@stand, @seat, id) }
+
+  // A player with a plate for every autumn that's left has no reason to save one.
+  autumns_left = game.springs - @stand.spring
+  least_gain = if plates < autumns_left {
+    worthwhile_gain * (@players - 1) * future_count
+  } else {
+    0
+  }
+
+  futures = @futures()
+  var best = Fitting.pass
+  var to_beat = futures.sum(future => @lead_after_fitting(:pass, future)) + least_gain
+  for id in @stand.holes_to_plate(@seat) {
+    lead = futures.sum(future => @lead_after_fitting(:plate(id), future))
+    if lead > to_beat {
+      best = :plate(id)
+      to_beat = lead
+    }
+  }
+
+  best
+}
+
+// Returns what the player whose turn it is in autumn does.
+pub fn choose_fitting(current: Game) -> Fitting uses nothing {
+  require not current.fitters.is_empty()
+  claim terminates
+  claim if result is :plate(id) { stand.may_plate(current.stand, current.fitters[0], id) }
+
+  Outlook.in_autumn(current).best_fitting(current.plates[current.fitters[0]])
 }
 
 // Two games that look the same get the same pick, whichever flocks they'll go on to deal. A person

@@ -74,9 +74,56 @@ test "it passes over a wren whose hole next year's birds would take" {
   expect Outlook { ..outlook, undealt: [card(40)] }.best_pick().strength == 41
 }
 
+test "its pick allows for a plate that keeps a hole too narrow for an owl" {
+  var trees = stand_in(1, [hole(:oak, 6), hole(:ash, 2)])
+  _ = trees.admit(card(40), 1)
+  trees.fit_plate(0)
+  expect last_pick(trees, [55, 5]).strength == 5
+}
+
+test "in any seat, it plates the hole that a rival's starling is waiting for" {
+  players = each(2..5)
+  seat = each(0..players)
+  var trees = stand_in(1, [hole(:elm, 2)])
+  _ = trees.admit(card(5), seat)
+  _ = trees.admit(card(20), seat, :ash)
+  _ = trees.admit(card(40), (seat + 1) % players)
+  expect Outlook { ..last_turn(trees, [1]), seat, players }.best_fitting(1) == :plate(1)
+}
+
+test "it plates for a gain that only comes two years on" {
+  var trees = stand_in(1, [hole(:ash, 5)])
+  _ = trees.admit(card(40), 0)
+  expect last_turn(trees, [1]).best_fitting(1) == :plate(0)
+}
+
+test "it doesn't plate a hole that its own owl is waiting for, or one that nobody will widen" {
+  var trees = stand_in(1, [hole(:oak, 6), hole(:elm, 2)])
+  for strength in [55, 20, 5] { _ = trees.admit(card(strength), 0) }
+  expect last_turn(trees, [1]).best_fitting(5) == :pass
+}
+
+test "it saves a plate that would gain little, unless it has one for every autumn that's left" {
+  // The starling raises 2 in the fir, and only the last summer is at stake.
+  var trees = stand_in(4, [hole(:fir, 5)])
+  _ = trees.admit(card(40), 0)
+  expect last_turn(trees, [1]).best_fitting(1) == :pass
+  expect last_turn(trees, [1]).best_fitting(2) == :plate(0)
+  _ = trees.pass_year()
+  expect last_turn(trees, [1]).best_fitting(1) == :plate(0)
+}
+
+test "it plates against birds that haven't been dealt yet" {
+  var trees = stand_in(4, [])
+  _ = trees.admit(card(20), 0, :ash)
+  outlook = last_turn(trees, [1])
+  expect outlook.best_fitting(1) == :pass
+  expect Outlook { ..outlook, undealt: [card(40)] }.best_fitting(1) == :plate(0)
+}
+
 test "it knows just what a person who counts the cards would" {
   players = each(2..5)
-  var current = Game.new(players, 11, 0), seen = Set<Bird>()
+  var current = Game.new(players, 11, 2), seen = Set<Bird>()
   while current.phase() != :over {
     seen.extend(current.flock)
     while current.phase() is :draft(seat) {
@@ -94,6 +141,20 @@ test "it knows just what a person who counts the cards would" {
     }
 
     current.end_spring()
+    while current.phase() is :autumn(seat) {
+      counted = Outlook {
+        stand: current.stand,
+        flock: current.flock,
+        undealt: birds.deck().filter(bird => not seen.has(bird)),
+        seat,
+        players,
+        later_picks: 0,
+      }
+
+      expect Outlook.in_autumn(current) == counted
+      current.fit(:plate(current.stand.holes_to_plate(seat)[0]))
+    }
+
     if current.phase() is :winter { _ = current.end_autumn() }
   }
 }
