@@ -2,7 +2,19 @@
 import ./birds { Species, Tree }
 import ./game { Pick }
 
-pub type Command = draft(Pick) | preview(Pick) | hint | look | rules | help | quit
+// A turn in autumn as it was typed. There may be no hole of that name.
+pub type TypedFitting = plate(Text) | pass
+
+pub type Command =
+  | draft(Pick)
+  | preview(Pick)
+  | fit(TypedFitting)
+  | preview_fit(TypedFitting)
+  | hint
+  | look
+  | rules
+  | help
+  | quit
 
 // Reads a pick such as `41` or `23 fir`. The bird's species may come first, as on the board.
 fn parse_pick(words: [Text]) -> Pick? {
@@ -25,6 +37,22 @@ fn parse_number_and_tree(words: [Text]) -> Pick? {
   }
 }
 
+fn parse_fitting(words: [Text]) -> TypedFitting? {
+  match words {
+    ["pass"] => :pass
+    [name] | ["plate", name] if is_hole_name(name) => :plate(name)
+    else => none
+  }
+}
+
+// A hole's name is a tree and a number, such as `ash2`.
+fn is_hole_name(word: Str) -> Bool {
+  Tree.all.any(tree => {
+    digits = word.strip_prefix(tree.name) else return false
+    not digits.is_empty() and digits.bytes.all(byte => byte.is_digit())
+  })
+}
+
 // Returns none if the line isn't a command.
 pub fn parse(line: [u8]) -> Command? {
   text = (try line.utf8()).lower_ascii()
@@ -35,8 +63,10 @@ pub fn parse(line: [u8]) -> Command? {
     ["rules"] => :rules
     ["help"] | ["?"] => :help
     ["quit"] => :quit
+    ["try", ..] if parse_fitting(words[1..]) is some(typed) => :preview_fit(typed)
     ["try", ..] => :preview(try parse_pick(words[1..]))
     ["draft", ..] => :draft(try parse_pick(words[1..]))
+    _ if parse_fitting(words) is some(typed) => :fit(typed)
     else => :draft(try parse_pick(words))
   }
 }

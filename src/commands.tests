@@ -10,6 +10,36 @@ test "a species may be named, if it's the right one" {
   expect parse(each("owl 5", "owl 61", "wren 0", "wren -1")) is none
 }
 
+test "a turn in autumn is a hole's name or pass, and either may be tried" {
+  expect parse(each("ash2", "plate ash2", " PLATE\tAsh2 ")) == :fit(:plate("ash2"))
+  expect parse(each("try oak12", "Try plate OAK12")) == :preview_fit(:plate("oak12"))
+  expect parse("Pass") == :fit(:pass) and parse("try pass") == :preview_fit(:pass)
+}
+
+test "a hole's number is kept as it was typed, so that a slip names no other hole" {
+  name = each("elm0", "elm02", "fir99999999999999999999")
+  expect parse(name) == :fit(:plate(name))
+}
+
+test "a turn in autumn is nothing more or less" {
+  line = each(
+    "ash",
+    "ash 2",
+    "ash+2",
+    "ash2x",
+    "yew1",
+    "ash1 ash2",
+    "plate",
+    "plate 41",
+    "plate pass",
+    "pass ash2",
+    "draft ash2",
+    "plate try ash2",
+    "try try ash2",
+  )
+  expect parse(line) is none and parse("try {line}") is none
+}
+
 test "the other commands are single words" {
   expect parse("") == :look and parse("look") == :look and parse("hint") == :hint
   expect parse("rules") == :rules and parse("?") == :help and parse("QUIT") == :quit

@@ -64,6 +64,11 @@ test "a line that isn't a legal pick is answered, and changes nothing" with scen
     ("36", "Name a tree for it to drill"),
     ("51 oak", "Only woodpeckers drill"),
     ("pigeon", "That isn't a command."),
+    ("pass", "That isn't a command. Type a bird's number, or help."),
+    ("try pass", "That isn't a command. Type a bird's number, or help."),
+    ("ash2", "Plates are fitted in autumn."),
+    ("plate ash9", "Plates are fitted in autumn."),
+    ("try oak1", "Plates are fitted in autumn."),
     ("try 46", "Red could draft starling 46.\n  1. Red's starling 46 takes ash2."),
     ("try 36", `Name a tree for it to drill, as in "try 36 oak"`),
     ("try 51 oak", `Only woodpeckers drill, so just type "try 51"`),

@@ -9,6 +9,8 @@ import ./names
 import ./nesting { Seat }
 import ./story
 
+const not_a_pick = "That isn't a command. Type a bird's number, or help."
+
 fn say(lines: [Text]) {
   for line in lines { Console.print(line) }
 }
@@ -71,7 +73,7 @@ fn ask(current: Game, seat: Seat, edit input: io.Reader) -> Pick? {
     say(["", "{names.player(seat)}, which bird? (a number, or help)"])
     line = try input.read_line()
     command = commands.parse(line) else {
-      Console.print("That isn't a command. Type a bird's number, or help.")
+      Console.print(not_a_pick)
       continue
     }
 
@@ -82,6 +84,8 @@ fn ask(current: Game, seat: Seat, edit input: io.Reader) -> Pick? {
           return pick
         }
         :preview(pick) => preview(current, seat, pick)
+        :fit(typed) | :preview_fit(typed) =>
+          Console.print(if typed is :pass { not_a_pick } else { "Plates are fitted in autumn." })
         :hint =>
           Console.print("A computer would type \"{commands.spell(computer.choose(current))}\".")
         :look => say(board.for_turn(current, seat))
