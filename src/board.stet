@@ -94,9 +94,17 @@ fn standings(current: Game) -> Text {
     .join(", ")
 }
 
+fn plates_left(current: Game) -> Text {
+  counts =
+    List.filled_by(current.plates.size, seat => "{names.player(seat)} {current.plates[seat]}")
+  "Plates left: {counts.join(", ")}"
+}
+
 // All that a player needs to make a pick.
 pub fn for_turn(current: Game, seat: Seat) -> List<Text> {
-  var lines: List<Text> = ["", "Raised (+nesting): {standings(current)}", ""]
+  var lines: List<Text> = ["", "Raised (+nesting): {standings(current)}"]
+  if current.plates.any(left => left > 0) { lines.push(plates_left(current)) }
+  lines.push("")
   lines.append(holes(current.stand))
   lines.push("")
   lines.append(flock(current.stand, current.flock, seat))
@@ -104,5 +112,18 @@ pub fn for_turn(current: Game, seat: Seat) -> List<Text> {
   lines.push(
     "Still to pick in spring {current.stand.spring}: {current.turns.map(names.player).join(", ")}."
   )
+  lines
+}
+
+// All that a player needs to choose a hole to plate.
+pub fn for_autumn(current: Game, seat: Seat) -> List<Text> {
+  proved require seat < current.scores.size
+
+  trees = current.stand
+  in_board_order = trees.holes_to_plate(seat).sorted_by(id => Int(trees.holes[id].tree))
+  choices = names.series(in_board_order.map(id => names.hole(trees, id)), "or")
+  var lines: List<Text> = ["", plates_left(current), ""]
+  lines.append(holes(trees))
+  lines.append(["", "{names.player(seat)} may plate {choices}."])
   lines
 }

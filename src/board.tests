@@ -56,6 +56,23 @@ test "a plated hole's bar ends in |, and shows no growth" {
   expect entrance(trees, 2) == ["####+", "4 > 5"]
 }
 
+test "the spring board gives the plates under the scores, if there are any" {
+  expect for_turn(Game.new(2, 5, 3), 0)[2..4] == ["Plates left: Red 3, Blue 3", ""]
+  expect for_turn(Game.new(2, 5, 0), 0)[2] == ""
+}
+
+test "the autumn board lists a player's holes by tree, and not by age" {
+  var current = Game.new(2, 5, 2)
+  _ = current.draft(game.Pick { strength: 46 })
+  _ = current.draft(game.Pick { strength: 37 })
+  _ = current.draft(game.Pick { strength: 24, tree: :ash })
+  expect for_autumn(current, 0)
+    == ["", "Plates left: Red 2, Blue 2", ""]
+      + holes(current.stand)
+      + ["", "Red may plate ash2 or elm1."]
+  expect for_autumn(current, 1).last() == "Blue may plate oak1."
+}
+
 test "each bird in the flock is shown with what it would do" {
   expect flock(small_stand(), [card(55), card(30), card(1)], 0) == [
     "  Flock          Needs    If you draft it now",

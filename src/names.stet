@@ -27,6 +27,14 @@ pub fn hole(trees: Stand, id: HoleId) -> Text {
   "{tree.name}{trees.holes[..id].count(older => older.tree == tree) + 1}"
 }
 
+pub fn find_hole(trees: Stand, name: Str) -> HoleId? {
+  for id in 0..trees.holes.size {
+    if hole(trees, id) == name { return id }
+  }
+
+  none
+}
+
 // Gives a position in a list as in 1st, 2nd and 13th.
 pub fn ordinal(position: Size) -> Text {
   number = position + 1
@@ -42,9 +50,9 @@ pub fn ordinal(position: Size) -> Text {
 }
 
 // Joins names as in "Red, Blue and Green".
-pub fn series(items: [Text]) -> Text {
+pub fn series(items: [Text], conjunction: Str = "and") -> Text {
   if items.size < 2 { return items.join("") }
-  "{items[..items.size - 1].join(", ")} and {items[items.size - 1]}"
+  "{items[..items.size - 1].join(", ")} {conjunction} {items[items.size - 1]}"
 }
 
 pub spec fn has_color(owned: Resident) -> Bool { owned.owner < colors.size }

@@ -1,7 +1,7 @@
 // Tells what has just happened. Each function returns the lines to print.
 import ./birds { Bird }
 import ./chain { Move }
-import ./game { Game, Pick }
+import ./game { Fitting, Game, Pick }
 import ./names
 import ./nesting { Seat }
 import ./stand { Stand }
@@ -70,6 +70,33 @@ pub fn summer(before: Game, after: Game) -> List<Text> {
     lines.push("  {names.player(seat)} raises {raised}, for {total} in all.")
   }
 
+  if after.phase() is :autumn(_) { lines.push("Autumn {after.stand.spring}.") }
+  lines
+}
+
+pub fn autumn_turn(trees: Stand, seat: Seat, fitting: Fitting) -> Text {
+  proved require can_tell_turn(trees, seat, fitting)
+
+  deed = if fitting is :plate(id) { "plates {names.hole(trees, id)}" } else { "passes" }
+  "  {names.player(seat)} {deed}."
+}
+
+// Tells what would come of a turn in autumn. It has only the stand to go by, and so can't give away
+// the next flock.
+pub fn forecast(trees: Stand, seat: Seat, fitting: Fitting) -> List<Text> {
+  proved require can_tell_turn(trees, seat, fitting) and trees.spring < game.springs
+  proved require every resident in trees.residents { names.has_color(resident) }
+
+  var before = copy trees
+  if fitting is :plate(id) { before.fit_plate(id) }
+  var after = copy before
+  moves = after.pass_year()
+
+  deed = if fitting is :plate(id) { "plate {names.hole(trees, id)}" } else { "pass" }
+  var lines: List<Text> = ["", "{names.player(seat)} could {deed}. If no more plates are fitted:"]
+  lines.append(winter_changes(before, after))
+  lines.append(chain_lines(after, moves))
+  if moves.is_empty() { lines.push("  No bird moves.") }
   lines
 }
 
@@ -77,7 +104,14 @@ pub fn winter(before: Stand, after: Stand) -> List<Text> {
   proved require before.holes.size == after.holes.size
   proved require every resident in before.residents { names.has_color(resident) }
 
-  var lines: List<Text> = ["Winter {before.spring}."]
+  ["Winter {before.spring}."] + winter_changes(before, after)
+}
+
+fn winter_changes(before: Stand, after: Stand) -> List<Text> {
+  proved require before.holes.size == after.holes.size
+  proved require every resident in before.residents { names.has_color(resident) }
+
+  var lines = List<Text>()
   for id, hole in before.holes {
     tenant = before.tenant(id) else continue
     place = names.hole(before, id)
@@ -95,7 +129,7 @@ pub fn winter(before: Stand, after: Stand) -> List<Text> {
     lines.push("  {names.resident(resident)} leaves {place} for good.")
   }
 
-  if lines.size == 1 { lines.push("  Nothing changes.") }
+  if lines.is_empty() { lines.push("  Nothing changes.") }
   lines
 }
 
@@ -125,4 +159,8 @@ spec fn can_tell(trees: Stand, move: Move) -> Bool {
     and (if move.evicted is some(victim) { names.has_color(victim) })
     and (if move.mover.home is some(id) { id < trees.holes.size })
     and (if move.to is some(id) { id < trees.holes.size })
+}
+
+spec fn can_tell_turn(trees: Stand, seat: Seat, fitting: Fitting) -> Bool {
+  seat < 4 and (if fitting is :plate(id) { id < trees.holes.size })
 }

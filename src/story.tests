@@ -85,6 +85,35 @@ test "winter tells of a plate only where a tenant would have widened the hole" {
   expect winter(before, after) == ["Winter 1.", "  A plate keeps ash1 at 5 cm."]
 }
 
+test "a turn in autumn is told in one line" {
+  trees = Stand.new([hole(:ash, 5), hole(:ash, 3)])
+  expect autumn_turn(trees, 0, :plate(1)) == "  Red plates ash2."
+  expect autumn_turn(trees, 3, :pass) == "  Gold passes."
+}
+
+test "a forecast gives the winter and the next spring's chain, with the plate or without" {
+  var trees = Stand.new([hole(:ash, 7)])
+  _ = trees.admit(card(40), 1)
+  expect forecast(trees, 1, :pass) == [
+    "",
+    "Blue could pass. If no more plates are fitted:",
+    "  Blue's starling 40 has widened ash1 from 7 to 9 cm.",
+    "  1. Blue's starling 40, finding ash1 too wide, has nowhere to go.",
+  ]
+  expect forecast(trees, 1, :plate(0)) == [
+    "",
+    "Blue could plate ash1. If no more plates are fitted:",
+    "  A plate keeps ash1 at 7 cm.",
+    "  No bird moves.",
+  ]
+}
+
+test "a forecast of a quiet winter says so" {
+  var trees = Stand.new([hole(:oak, 8)])
+  _ = trees.admit(card(55), 0)
+  expect forecast(trees, 0, :plate(0))[2..] == ["  Nothing changes.", "  No bird moves."]
+}
+
 test "the turn of the year tells of widening, leaving and moving" {
   var trees = Stand.new([hole(:ash, 5), hole(:elm, 2), hole(:fir, 2)])
   _ = trees.admit(card(40), 0)
