@@ -11,7 +11,14 @@ table Kind   | top: Int | narrowest: Int | widest: Int | widens: Int | stays: In
 }
 
 // Birds are known by their strength, and 0 stands for no bird.
-pub data SeenHole { name: Text, width: Int, tenant: Int = 0, maker: Int = 0 }
+pub data SeenHole {
+  name: Text,
+  width: Int,
+  tenant: Int = 0,
+  maker: Int = 0,
+  is_plated: Bool = false,
+}
+
 data SeenBird { owner: Text, last_summer: Int }
 
 pub type Grove {
@@ -151,11 +158,30 @@ pub fn Grove.raised_by(self, owner: Str) -> Int {
   })
 }
 
+// Returns the holes that the player may plate, in the board's order.
+pub fn Grove.choices(self, owner: Str) -> List<Text> {
+  @holes
+    .filter(hole => not hole.is_plated and @birds.get(hole.tenant)?.owner == owner)
+    .map(hole => hole.name)
+    .sorted_by(name => trees.find(name[..3]) else 0)
+}
+
+pub fn Grove.plate(edit self, name: Str) {
+  for edit hole in @holes {
+    if hole.name == name { hole.is_plated = true }
+  }
+}
+
 // Returns the lines that tell of widening and leaving. The birds haven't settled again yet.
 pub fn Grove.pass_winter(edit self) -> List<Text> {
   var lines = List<Text>()
   for at, hole in copy @holes {
     if hole.tenant == 0 or kind(hole.tenant).widens == 0 { continue }
+    if hole.is_plated {
+      lines.push("A plate keeps {hole.name} at {hole.width} cm.")
+      continue
+    }
+
     width = hole.width + kind(hole.tenant).widens
     lines.push("{@name(hole.tenant)} has widened {hole.name} from {hole.width} to {width} cm.")
     @holes[at].width = width
@@ -195,10 +221,11 @@ pub fn nth(number: Int) -> Text {
 fn Grove.row(self, age: Int) -> Text {
   hole = @holes[age]
   bird = hole.tenant
-  drawn = "{hole.name} {nth(age + 1)} {"#".repeat(hole.width)}"
+  drawn =
+    "{hole.name} {nth(age + 1)} {"#".repeat(hole.width)}{if hole.is_plated { "|" } else { "" }}"
   if bird == 0 { return "{drawn} {hole.width} -" }
   tenant = "{@name(bird)} {hole.brood(bird)} {@until(bird)}"
-  gain = if @spring < 6 { kind(bird).widens } else { 0 }
+  gain = if @spring < 6 and not hole.is_plated { kind(bird).widens } else { 0 }
   if gain == 0 { return "{drawn} {hole.width} {tenant}" }
   "{drawn}{"+".repeat(gain)} {hole.width} > {hole.width + gain} {tenant}"
 }

@@ -8,6 +8,9 @@ pub const help = """
     41          draft bird 41
     23 fir      draft woodpecker 23, and drill in the fir (or oak, ash or elm)
     try 41      see the chain that a pick would set off, without making it
+    ash2        in autumn, fit a plate to ash2
+    pass        in autumn, keep your plates
+    try ash2    in autumn, see what winter would bring (or try pass)
     hint        ask what a computer player would pick
     look        show the holes and the flock again
     rules       show the rules
@@ -32,6 +35,8 @@ pub fn rules() -> Text {
     - Each year, tenants widen their holes, and holes never shrink. Then birds
       whose time is up leave, and the rest settle again.
     - Whoever trails picks first and last.
+    - Each autumn, from the leader down, you may spend one of your plates on a
+      hole where your bird nests. That hole, marked |, never widens again.
     """
 }
 

@@ -26,7 +26,7 @@ test "a game with no seed prints the one that repeats it" with scenarios {
 
 test "a table of the wrong size is refused" with scenarios {
   with_tool(() => {
-    for arguments in ["-p 1", "-p 5", "-p 2 --humans 3", "--humans -1", "-s -1"] {
+    for arguments in ["-p 1", "-p 5", "-p 2 --humans 3", "--humans -1", "-s -1", "--plates -1"] {
       expect run_command(arguments).exit_code == 2
     }
   })
@@ -136,17 +136,17 @@ test "input that breaks in the middle of a game exits with 1, and isn't taken fo
   expect Log.lines == [`old-oak: "standard input": the system reported an error`]
 }
 
-// Lines that name every bird in turn, so that each prompt soon meets a legal pick.
+// Lines that name every bird in turn, then two holes and a pass, so that each prompt soon meets a
+// legal answer.
 fn every_pick(times: Int) -> Text {
-  birds.deck()
+  picks = birds.deck()
     .map(bird => if bird.drills() { "{bird.strength} oak\n" } else { "{bird.strength}\n" })
-    .join("")
-    .repeat(times)
+  "{picks.join("")}oak1\nash1\npass\n".repeat(times)
 }
 
 test "four people can play to the end" with scenarios {
   with_tool(() => {
-    printed = run_command("-p 4 --humans 4 -s 1", input: every_pick(48)).stdout
+    printed = run_command("-p 4 --humans 4 -s 1", input: every_pick(68)).stdout
     for name in ["Red", "Blue", "Green", "Gold"] { expect printed.count("{name} drafts ") == 12 }
     expect printed.contains("Fledglings raised: ")
   })
@@ -156,12 +156,13 @@ test "what's printed keeps the rules, at every size of table" with scenarios {
   players = each(2..5)
   arguments = "--players {players} --humans {each(0..3)} --seed {each(1..3)}"
   with_tool(() => {
-    printed = run_command(arguments, input: every_pick(24)).stdout
-    expect referee.check_whole_game(printed, players) succeeds
+    printed = run_command(arguments, input: every_pick(34)).stdout
+    expect referee.check_whole_game(printed, players, 2) succeeds
   })
 }
 
-// Lines that try or draft each bird, in a shuffled order and with any tree.
+// Lines that try or draft each bird, in a shuffled order and with any tree. Between those rounds,
+// they try or plate some holes, and then pass.
 fn random_picks(seed: u64, times: Int) -> Text {
   var rng = random.stream(seed, 1), cards = birds.deck(), lines = ""
   for _ in 0..times {
@@ -170,30 +171,41 @@ fn random_picks(seed: u64, times: Int) -> Text {
       tree = if bird.drills() { birds.Tree.all[rng.below(4)].name } else { "" }
       lines.add("{if rng.chance(0.3) { "try " } else { "" }}{bird.strength} {tree}\n")
     }
+
+    for _ in 0..12 {
+      hole = "{birds.Tree.all[rng.below(4)].name}{rng.below(4) + 1}"
+      lines.add("{if rng.chance(0.5) { "try " } else { "" }}{hole}\n")
+    }
+
+    lines.add("try pass\npass\n")
   }
 
   lines
 }
 
-test "what's printed keeps the rules, whatever people try and pick" (
+test "what's printed keeps the rules, whatever people try, pick and plate" (
   players: PlayerCount,
+  plates: PlateCount,
   seed: u64,
 ) with scenarios {
   with_tool(() => {
-    arguments = "--players {players} --humans {players} --seed {seed}"
-    printed = run_command(arguments, input: random_picks(seed, 48)).stdout
-    expect referee.check_whole_game(printed, players) succeeds
+    arguments = "--players {players} --humans {players} --plates {plates} --seed {seed}"
+    printed = run_command(arguments, input: random_picks(seed, 68)).stdout
+    expect referee.check_whole_game(printed, players, plates) succeeds
   })
 }
 
 test "the referee notices any line that's left out" with scenarios {
   with_tool(() => {
     lines = run_command("--players 2 --humans 0 --seed 7").stdout.lines().map(line => copy line)
-    expect lines.any(line => line.contains("waiting"))
+    expect referee.check_whole_game(lines.join("\n"), 2, 2) succeeds
+    for words in ["waiting", " plates ", " passes.", "A plate keeps"] {
+      expect lines.any(line => line.contains(words))
+    }
 
     // The first two lines are the title and a blank one.
     for at in 2..lines.size {
-      expect referee.check_whole_game((lines[..at] + lines[at + 1..]).join("\n"), 2) fails _
+      expect referee.check_whole_game((lines[..at] + lines[at + 1..]).join("\n"), 2, 2) fails _
     }
   })
 }

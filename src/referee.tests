@@ -1,5 +1,5 @@
-// Follows a game from its printed lines alone, as a player would. It takes the cards, the picks and
-// the lots on trust, and works out for itself what else has to be printed.
+// Follows a game from its printed lines alone, as a player would. It takes the cards, the players'
+// choices and the lots on trust, and works out for itself what else has to be printed.
 import ./grove { Grove, SeenHole }
 
 // What was printed, and what should have been.
@@ -10,6 +10,8 @@ const colors: List<Text> = ["Red", "Blue", "Green", "Gold"]
 type Referee {
   stand: Grove,
   scores: Map<Text, Int>,
+  plates: Map<Text, Int>,
+  fitters: List<Text> = [],      // who is still to have a turn this autumn
   turns: List<Text> = [],        // who is still to pick this spring
   flock: List<Int>? = none,      // what's left of it, once it has been shown
   dealt: Set<Int> = Set(),       // every card that has been seen
@@ -120,12 +122,76 @@ fn Referee.end_spring(edit self, told: [Text]) {
     )
   }
 
-  if @summers < 6 {
+  @is_board_shown = false
+  if @summers == 6 { return compare(told, expected) }
+
+  for score in Set.of(@scores.values()).keys().sorted().reversed() {
+    for player in colors[..@scores.size] {
+      can_plate = @plates[player] > 0 and not @stand.choices(player).is_empty()
+      if @scores[player] == score and can_plate { @fitters.push(player) }
+    }
+  }
+
+  if not @fitters.is_empty() { expected.push("Autumn {@summers}.") }
+  compare(told.first_items(expected.size), expected)
+  @follow_autumn(told[expected.size..])
+}
+
+fn Referee.fitter(self, told: [Text]) -> Text {
+  @fitters.first() else fail Foul { told, expected: ["a turn in autumn"] }
+}
+
+fn Referee.fit_plate(edit self, told: [Text], player: Str, hole: Str) {
+  insist(@stand.choices(player).has(hole), told, "a plate goes on a bare hole with one's own bird")
+  @stand.plate(hole)
+  @plates[player] -= 1
+}
+
+// Follows some of an autumn's turns, and the winter if they're the last.
+fn Referee.follow_autumn(edit self, told: [Text]) {
+  var expected = List<Text>()
+  for line in told.first_items(@fitters.size) {
+    player = @fitters.remove(0)
+    if words_of(line) is [_, "plates", hole] {
+      @fit_plate(told, player, hole)
+      expected.push("{player} plates {hole}.")
+    } else {
+      expected.push("{player} passes.")
+    }
+  }
+
+  if @fitters.is_empty() {
     expected.append(["Winter {@summers}."] + @stand.pass_winter())
   }
 
   compare(told, expected)
   @is_board_shown = false
+}
+
+fn Referee.check_forecast(self, told: [Text], hole: Text?) {
+  player = @fitter(told)
+  var imagined = copy self, deed = "pass"
+  if hole is some(name) {
+    imagined.fit_plate(told, player, name)
+    deed = "plate {name}"
+  }
+
+  winter = imagined.stand.pass_winter()
+  var chain = imagined.stand.settle()
+  if chain.is_empty() { chain.push("No bird moves.") }
+  compare(told, ["{player} could {deed}. If no more plates are fitted:"] + winter + chain)
+}
+
+fn Referee.check_choices(self, told: [Text]) {
+  player = @fitter(told)
+  listed = @stand.choices(player).join(", ")
+  choices = if listed.cut_last(',') is (others, some(last)) { "{others} or{last}" } else { listed }
+  compare(told, ["{player} may plate {choices}."])
+}
+
+fn Referee.plates_left(self) -> List<Text> {
+  if @plates.all((_, left) => left == 0) { return [] }
+  ["Plates left: {@plates.map((player, left) => "{player} {left}").join(", ")}"]
 }
 
 fn Referee.check_ending(self, told: [Text]) {
@@ -150,8 +216,9 @@ fn Referee.read(edit self, told: [Text]) {
     }
     ["Raised", ..] => {
       totals = @scores.map((player, score) => "{player} {score} (+{@stand.raised_by(player)})")
-      compare(told, ["Raised (+nesting): {totals.join(", ")}"])
+      compare(told, ["Raised (+nesting): {totals.join(", ")}"] + @plates_left())
     }
+    ["Plates", ..] => compare(told, @plates_left())
     ["Hole", ..] => {
       compare(told[1..], @stand.board())
       @is_board_shown = true
@@ -164,16 +231,24 @@ fn Referee.read(edit self, told: [Text]) {
       insist(@is_board_shown and @flock is not none, told, "a player sees the board and the flock")
     }
     ["Summer", ..] => @end_spring(told)
+    [_, "may", "plate", ..] => @check_choices(told)
+    [_, "could", "pass", ..] => @check_forecast(told, none)
+    [_, "could", "plate", hole, ..] => @check_forecast(told, hole)
+    [player, "plate", "a", "hole?", ..] => {
+      insist(@fitter(told) == player and @is_board_shown, told, "a player sees the board in turn")
+      if told.get(1) is some(reply) and reply.starts_with(player) { @follow_autumn(told[1..]) }
+    }
     else => fail Foul { told, expected: ["a line that the referee knows"] }
   }
 }
 
 // Fails with the first thing that's wrong or missing.
-pub fn check_whole_game(printed: Str, players: Int) {
+pub fn check_whole_game(printed: Str, players: Int, plates: Int) {
   game = paragraphs(printed)
   var referee = Referee {
     stand: Grove.new(starting_holes(game, players)),
     scores: Map.of(colors[..players], player => (copy player, 0)),
+    plates: Map.of(colors[..players], player => (copy player, plates)),
   }
 
   for told in game[..game.size - 1] { referee.read(told) }

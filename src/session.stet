@@ -1,15 +1,20 @@
 // Plays a game at the terminal.
 import io
 import ./board
-import ./commands { Command }
+import ./commands { Command, TypedFitting }
 import ./computer
-import ./game { Game, Pick, Refusal }
+import ./game { Fitting, Game, Pick, Refusal }
 import ./guide
 import ./names
 import ./nesting { Seat }
+import ./stand { Stand }
 import ./story
 
 const not_a_pick = "That isn't a command. Type a bird's number, or help."
+const not_a_fitting = "That isn't a command. Type a hole's name, or pass."
+
+// Why a plate can't go on the hole of this name.
+type PlateRefusal = no_hole(Text) | has_plate(Text) | no_bird(Text)
 
 fn say(lines: [Text]) {
   for line in lines { Console.print(line) }
@@ -99,6 +104,63 @@ fn ask(current: Game, seat: Seat, edit input: io.Reader) -> Pick? {
   }
 }
 
+// Returns the turn that was typed, or fails with the first thing that's wrong with it.
+fn check_fitting(trees: Stand, seat: Seat, typed: TypedFitting) -> Fitting {
+  :plate(name) = typed else return :pass
+  id = names.find_hole(trees, name) else fail PlateRefusal.no_hole(name)
+  if trees.holes[id].has_plate { fail PlateRefusal.has_plate(name) }
+  if not trees.holes_to_plate(seat).has(id) { fail PlateRefusal.no_bird(name) }
+  :plate(id)
+}
+
+fn explain_plate(refusal: PlateRefusal) -> Text {
+  match refusal {
+    :no_hole(name) => "There's no hole {name}."
+    :has_plate(name) => "{name} has a plate already."
+    :no_bird(name) => "You have no bird in {name}."
+  }
+}
+
+fn autumn_hint(current: Game) -> Text {
+  proved require current.phase() is :autumn(_)
+
+  fitting = computer.choose_fitting(current)
+  line = if fitting is :plate(id) { names.hole(current.stand, id) } else { "pass" }
+  "A computer would type \"{line}\"."
+}
+
+// Asks until the player passes, or names a hole that they may plate. Returns none if they quit, or
+// the input ends.
+fn ask_fitting(current: Game, seat: Seat, edit input: io.Reader) -> Fitting? {
+  proved require current.phase() == :autumn(seat)
+
+  trees = current.stand
+  say(board.for_autumn(current, seat))
+  loop {
+    say(["", "{names.player(seat)}, plate a hole? (a hole's name, or pass)"])
+    line = try input.read_line()
+    command = commands.parse(line) else {
+      Console.print(not_a_fitting)
+      continue
+    }
+
+    {
+      match command {
+        :fit(typed) => return check_fitting(trees, seat, typed)
+        :preview_fit(typed) => say(story.forecast(trees, seat, check_fitting(trees, seat, typed)))
+        :draft(_) | :preview(_) => Console.print(not_a_fitting)
+        :hint => Console.print(autumn_hint(current))
+        :look => say(board.for_autumn(current, seat))
+        :rules => Console.print(guide.rules())
+        :help => Console.print(guide.help)
+        :quit => return none
+      }
+    } catch refusal {
+      Console.print(explain_plate(refusal))
+    }
+  }
+}
+
 fn end_spring(edit current: Game) {
   proved require current.phase() is :summer
 
@@ -153,20 +215,29 @@ pub fn play(take start: Game, humans: Size) {
         pick = if seat >= humans {
           computer.choose(current)
         } else {
-          ask(current, seat, edit input) else {
-            Console.print("The game is left unfinished.")
-            return
-          }
+          ask(current, seat, edit input) else break
         }
 
         draft(edit current, seat, pick, "drafts") catch _ { panic("the pick was checked") }
       }
       :summer => end_spring(edit current)
-      :autumn(_) => current.fit(:pass)
+      :autumn(seat) => {
+        fitting = if seat >= humans {
+          computer.choose_fitting(current)
+        } else {
+          ask_fitting(current, seat, edit input) else break
+        }
+
+        current.fit(fitting)
+        Console.print(story.autumn_turn(current.stand, seat, fitting))
+      }
       :winter => end_autumn(edit current)
-      :over => break
+      :over => {
+        say(story.ending(current))
+        return
+      }
     }
   }
 
-  say(story.ending(current))
+  Console.print("The game is left unfinished.")
 }
