@@ -209,3 +209,91 @@ test "the referee notices any line that's left out" with scenarios {
     }
   })
 }
+
+// The owner's sample games with plates, each of which has to be printed exactly.
+const transcripts = embed "../test/transcripts/"
+
+// `typed` has a comma between lines.
+fn expect_game(transcript: Str, arguments: Str, typed: Str) {
+  (_, expected) =
+    transcripts.first_where(file => file.0 == transcript) else panic("there's no {transcript}")
+  game_run = run_command(arguments, input: "{typed.replace(",", "\n")}\n")
+  expect game_run.exit_code == 0 and game_run.stderr == ""
+  expect game_run.stdout == expected.utf8_lossy()
+}
+
+test "either turn may be tried, and a plate then keeps its hole" with scenarios {
+  with_tool(() => {
+    expect_game(
+      "tries.txt",
+      "--players 2 --humans 2 --seed 5",
+      "24 ash,46,23 ash,17,try pass,try ash2,ash2,pass,50",
+    )
+  })
+}
+
+test "each refusal asks again" with scenarios {
+  with_tool(() => {
+    expect_game(
+      "refusals.txt",
+      "--players 2 --humans 2 --seed 5",
+      "plate ash1,60,46,24 ash,23 oak,41,ash9,oak2,try oak1,PLATE Ash2,ash2,try ash2,,quit",
+    )
+  })
+}
+
+test "a plate may leave no bird to move" with scenarios {
+  with_tool(() => {
+    expect_game(
+      "no_moves.txt",
+      "--players 2 --humans 2 --seed 3",
+      "47,43,42,12,pass,try pass,try oak1,oak1,54",
+    )
+  })
+}
+
+test "a player whose birds all wait is skipped" with scenarios {
+  with_tool(() => {
+    expect_game("skipped.txt", "--players 2 --humans 2 --seed 39", "59,53,52,28 ash,try pass,ash2")
+  })
+}
+
+test "autumns stop once the plates are spent" with scenarios {
+  with_tool(() => {
+    expect_game(
+      "whole_game.txt",
+      "--players 2 --humans 2 --seed 5 --plates 1",
+      "24 ash,46,23 ash,17,ash2,pass,50,31 oak,30 ash,44,pass,54,36 ash,35 ash,"
+        + "11,ash3,47,34 oak,25 elm,40,38,33 ash,16,13,59,58,8,21 fir",
+    )
+  })
+}
+
+test "three players take their turns from the leader down" with scenarios {
+  with_tool(() => {
+    expect_game(
+      "three_players.txt",
+      "--players 3 --humans 3 --seed 5 --plates 5",
+      "60,51,16,36 ash,46,23 ash,ash3,try pass,pass,ash2",
+    )
+  })
+}
+
+test "with no plates there is no autumn" with scenarios {
+  with_tool(() => {
+    expect_game(
+      "no_plates.txt",
+      "--players 2 --humans 2 --seed 5 --plates 0",
+      "24 ash,46,23 ash,17,pass,50",
+    )
+  })
+}
+
+test "six plates are refused" with scenarios {
+  with_tool(() => {
+    game_run = run_command("--plates 6")
+    expect game_run.exit_code == 2
+      and game_run.stdout == ""
+      and game_run.stderr.contains("--plates")
+  })
+}
