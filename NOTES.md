@@ -2,6 +2,7 @@
 
 ## Open questions
 - **Should the answer to a `try` that can't be read say `try`?** It doesn't. In autumn, `try ash` gets "That isn't a command. Type a hole's name, or pass.", in the owner's words, much as `try owl` does in spring. A player who then leaves out the `try` fits the plate. Rule 6 is read as being about advice that spells out a line to type.
+- **May README.md's example name `--plates 0`?** It does now, so that it runs as shown. With plates, Blue's computer plates ash3 in that game's first autumn, which it reckons is worth 10 fledglings, and the chain is another one.
 
 ## Rules that must always hold
 1. Once the birds have settled, none prefers a hole that suits it and is empty or held by a weaker bird.
@@ -48,5 +49,5 @@ The numbers for each species and tree are in src/birds.stet, and `rules` prints 
 - A hole's name is a tree and digits, spelled as on the board. So there's no hole `ash0` or `ash02`, and `yew1`, `ash 2` and `plate pass` aren't commands.
 - In spring, a line that would plate a hole, or try to, gets "Plates are fitted in autumn.", whether or not there's such a hole or a plate. `pass` and `try pass` aren't commands then, and nor is a pick in autumn.
 - A plated hole's bar ends in `|` and shows no growth. A person's board has "Plates left" while anyone has one. Winter says that a plate keeps a hole's width only where its tenant would have widened it.
-- Computers plate by looking ahead to the end of the game, and save a plate when it would gain little now. In games for two, one beats a copy of itself that always passes at least 60 times in 100. Their picks allow for the plates already fitted.
+- Computers plate by looking ahead to the end of the game, and save a plate unless it gains more than 3 fledglings on the average rival. One with a plate for every autumn that's left fits it for any gain. In games for two, one beats a copy of itself that always passes at least 60 times in 100. Their picks allow for the plates already fitted.
 - With `--plates 0`, there's no autumn, though `rules` and `help` still tell of it.

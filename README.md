@@ -15,11 +15,13 @@ Whoever raises the most fledglings wins. Computer players run the stand forward 
 ## Playing
 Build it with `stet build`, and then run one of these:
 
-    tmp/main                          # you against two computers
-    tmp/main --players 4 --humans 2   # two people at one keyboard, and two computers
-    tmp/main --humans 0 --seed 5      # watch the computers play the game above
+    tmp/main                                  # you against two computers
+    tmp/main --players 4 --humans 2           # two people at one keyboard, and two computers
+    tmp/main --humans 0 --seed 5 --plates 0   # watch the computers play the game above
 
 The game prints its rules when you sit down. On your turn, type a bird's number, such as `51`. A woodpecker also needs a tree to drill, as in `36 oak`. `try 51` shows the chain that a pick would set off, and there are also `hint`, `look`, `rules`, `help` and `quit`.
+
+Each player has 2 metal plates for the whole game, or from 0 to 5 by `--plates`. Each autumn, from the leader down, you may fit one to a hole where your bird nests, and that hole never widens again. Type the hole's name, such as `ash2`, or `pass`. `try ash2` and `try pass` show what the winter would bring.
 
 ## What's proved
 **The stand**

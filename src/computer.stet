@@ -9,9 +9,9 @@ import ./stand { Stand }
 // How many possible futures each pick or plate is tried in.
 const future_count = 16
 
-// A plate that could be fitted later is saved, unless it gains this many fledglings on the average
-// rival.
-const worthwhile_gain = 3
+// A plate that could be fitted later is saved, unless it gains more fledglings than this on the
+// average rival.
+const small_gain = 3
 
 // What every player can see. The computer plans from this alone, so it can't know the next flock.
 type Outlook {
@@ -178,11 +178,7 @@ fn Outlook.best_fitting(self, plates: PlateCount) -> Fitting {
 
   // A player with a plate for every autumn that's left has no reason to save one.
   autumns_left = game.springs - @stand.spring
-  least_gain = if plates < autumns_left {
-    worthwhile_gain * (@players - 1) * future_count
-  } else {
-    0
-  }
+  least_gain = if plates < autumns_left { small_gain * (@players - 1) * future_count } else { 0 }
 
   futures = @futures()
   var best = Fitting.pass

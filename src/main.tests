@@ -110,6 +110,83 @@ test "the game stops if the input ends" with scenarios {
   })
 }
 
+// Three people play a spring, and Blue plates ash3. Then Red may plate ash2 or elm1.
+fn play_autumn_as_red(input: Str) -> Text {
+  earlier = "60\n51\n16\n36 ash\n46\n23 elm\nash3\n"
+  game_run = run_command("--humans 3 --seed 5", input: "{earlier}{input}")
+  expect game_run.exit_code == 0 and game_run.stderr == ""
+  game_run.stdout.cut_text("Red, plate a hole?").1 else panic("Red wasn't asked")
+}
+
+test "in autumn, a slip, a try or a hint is answered, and costs no turn and no plate"
+    with scenarios {
+  (line, answer) = each(
+    ("pigeon", "That isn't a command. Type a hole's name, or pass."),
+    ("52", "That isn't a command. Type a hole's name, or pass."),
+    ("try 52", "That isn't a command. Type a hole's name, or pass."),
+    ("plate pass", "That isn't a command. Type a hole's name, or pass."),
+    ("ASH4", "There's no hole ash4."),
+    ("try ash0", "There's no hole ash0."),
+    ("ash02", "There's no hole ash02."),
+    ("ash3", "ash3 has a plate already."),
+    ("plate elm2", "You have no bird in elm2."),
+    ("try elm3", "You have no bird in elm3."),
+    ("try plate ash2", "Red could plate ash2. If no more plates are fitted:"),
+    ("try pass", "Red could pass. If no more plates are fitted:"),
+    ("hint", `A computer would type "pass".`),
+    ("look", "Red may plate ash2 or elm1."),
+    ("rules", "That hole, marked |, never widens again."),
+    ("help", "in autumn, keep your plates"),
+  )
+  with_tool(() => {
+    (reply, rest) = play_autumn_as_red("{line}\nelm1\npass\n").cut_text("Red, plate a hole?")
+    expect reply.contains(answer)
+    expect rest == play_autumn_as_red("elm1\npass\n")
+  })
+}
+
+test "in autumn, a hint names the hole that the computer plates in that seat" with scenarios {
+  with_tool(() => {
+    expect play_autumn_as_red("pass\nhint\n").contains(`A computer would type "elm3".`)
+    expect run_command("--humans 0 --seed 5").stdout
+      .contains("Autumn 1.\n  Blue plates ash3.\n  Red passes.\n  Green plates elm3.\nWinter 1.\n")
+  })
+}
+
+test "in autumn too, quit or the end of the input stops the game" with scenarios {
+  with_tool(() => {
+    for input in ["", "quit\npass\n"] {
+      expect play_autumn_as_red(input)
+        == " (a hole's name, or pass)\nThe game is left unfinished.\n"
+    }
+  })
+}
+
+test "with no plates, the computers reach the scores that they did before plates" with scenarios {
+  (players, scores) = each(
+    (2, "Red 139, Blue 153"),
+    (3, "Red 104, Blue 79, Green 105"),
+    (4, "Red 118, Blue 98, Green 93, Gold 94"),
+  )
+  with_tool(() => {
+    printed = run_command("--players {players} --humans 0 --seed 5 --plates 0").stdout
+    expect printed.contains("Fledglings raised: {scores}.")
+  })
+}
+
+test "README.md's example runs as shown" with scenarios {
+  shown = """
+    Blue drafts owl 54.
+      1. Blue's owl 54 takes elm1 from Red's starling 46.
+      2. Red's starling 46, put out of elm1, takes elm2 from Blue's starling 37.
+      3. Blue's starling 37, put out of elm2, takes elm3 from Green's woodpecker 23.
+      4. Green's woodpecker 23, put out of elm3, takes fir1.
+    """
+  with_tool(() => {
+    expect run_command("--humans 0 --seed 5 --plates 0").stdout.contains(shown)
+  })
+}
+
 // Answers the first prompt, and then can't be read.
 type BrokenInput { is_used: Bool = false }
 
