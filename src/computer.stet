@@ -215,6 +215,17 @@ pub proof fn sees_no_hidden_card(one: Game, other: Game) {
   same_members_sorted(one.undealt, other.undealt, (a, b) => a.strength < b.strength)
 }
 
+// The same goes for a turn in autumn.
+pub proof fn plates_by_no_hidden_card(one: Game, other: Game) {
+  require not one.fitters.is_empty() and one.fitters == other.fitters and one.plates == other.plates
+  require one.stand == other.stand and one.flock == other.flock and one.scores == other.scores
+  require one.undealt.all(card => other.undealt.has(card))
+  require other.undealt.all(card => one.undealt.has(card))
+  claim choose_fitting(one) == choose_fitting(other)
+
+  same_members_sorted(one.undealt, other.undealt, (a, b) => a.strength < b.strength)
+}
+
 // The rest of this file is for the claims.
 
 // One player's fledglings count once against each rival, and there are at most three.

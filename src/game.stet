@@ -70,11 +70,20 @@ pub type Game {
   claim every method { stand.plates_hold((old self).stand.holes, @stand.holes) }
   claim every method except [end_spring] { @scores == (old self).scores }
 
+  // Only a turn in autumn spends or fits a plate, and only the end of a spring gives such turns.
+  claim every method except [fit] {
+    @plates == (old self).plates and has_no_new_plate((old self).stand.holes, @stand.holes)
+  }
+
+  claim every method except [end_spring, fit] { @fitters == (old self).fitters }
+
 pub fn Game.new(players: PlayerCount, seed: u64, plates_each: PlateCount) -> Game {
   claim result.scores.size == players and every score in result.scores { score == 0 }
   claim result.stand.spring == 1 and result.stand.residents.is_empty() and result.season is :spring
   claim is_fair_order(result.scores, result.turns)
   claim is_dealt(birds.deck(), result.flock, result.undealt)
+  claim every left in result.plates { left == plates_each }
+  claim every hole in result.stand.holes { not hole.has_plate }
 
   var rng = random.new(seed), undealt = birds.deck()
   trees = Stand.new(starting_holes(players, edit rng))
@@ -109,6 +118,7 @@ fn order_of_picks(scores: [Size], edit rng: random.Rng) -> List<Seat> {
 // The leader goes first, and ties go by seat. Those with no plate or no hole for one are skipped.
 fn order_of_fitters(trees: Stand, scores: [Size], plates: [PlateCount]) -> List<Seat> {
   proved require plates.size == scores.size
+  claim is_autumn_order(trees, scores, plates, result)
 
   seats: List<Seat> = List.filled_by(scores.size, seat => seat)
   seats
@@ -213,6 +223,7 @@ pub fn Game.end_spring(edit self) {
   }
 
   claim @stand == old @stand and @undealt == old @undealt
+  claim if @season is :autumn { is_autumn_order(@stand, @scores, @plates, @fitters) }
 
   for seat, edit score in @scores { score += @stand.fledglings(seat) }
   if @stand.spring >= springs {
@@ -227,7 +238,16 @@ pub fn Game.end_spring(edit self) {
 // The player whose turn it is in autumn plates a hole, or passes.
 pub fn Game.fit(edit self, fitting: Fitting) {
   require not @fitters.is_empty()
-  require if fitting is :plate(id) { @stand.holes_to_plate(@fitters[0]).has(id) }
+  proved require if fitting is :plate(id) { stand.may_plate(@stand, @fitters[0], id) }
+  claim @fitters == (old @fitters)[1..] and @season is :autumn and @undealt == old @undealt
+
+  // A plate goes on that hole alone, and costs that player one. A pass changes nothing more.
+  claim match fitting {
+    :plate(id) => stand.is_plating(old @stand, @stand, id) and every seat, left in @plates {
+      left == (old @plates)[seat] - if seat == (old @fitters)[0] { 1 } else { 0 }
+    }
+    :pass => @stand == old @stand and @plates == old @plates
+  }
 
   seat = @fitters.remove(0)
   if fitting is :plate(id) {
@@ -289,6 +309,34 @@ spec fn is_fair_order(scores: [Size], turns: [Seat]) -> Bool {
     turns[2 * players - 1 - j] == turns[j] and every i in 0..j {
       turns[i] != turns[j] and scores[turns[i]] <= scores[turns[j]]
     }
+  }
+}
+
+// Just those with a plate and a hole for it have a turn, from the highest score down, and then by
+// seat.
+spec fn is_autumn_order(
+  trees: Stand,
+  scores: [Size],
+  plates: [PlateCount],
+  fitters: [Seat],
+) -> Bool {
+  plates.size == scores.size
+    and every seat in fitters { seat < scores.size }
+    and every seat in 0..scores.size {
+      fitters.has(seat)
+        == (plates[seat] > 0 and any id in 0..trees.holes.size { stand.may_plate(trees, seat, id) })
+    }
+    and every j in 0..fitters.size {
+      every i in 0..j {
+        scores[fitters[i]] > scores[fitters[j]]
+          or (scores[fitters[i]] == scores[fitters[j]] and fitters[i] < fitters[j])
+      }
+    }
+}
+
+spec fn has_no_new_plate(before: [Hole], after: [Hole]) -> Bool {
+  every id, hole in after {
+    if hole.has_plate { id < before.size and before[id].has_plate }
   }
 }
 

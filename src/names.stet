@@ -28,6 +28,11 @@ pub fn hole(trees: Stand, id: HoleId) -> Text {
 }
 
 pub fn find_hole(trees: Stand, name: Str) -> HoleId? {
+  claim if result is some(id) { id < trees.holes.size and hole(trees, id) == name }
+  claim if result is none {
+    every id in 0..trees.holes.size { hole(trees, id) != name }
+  }
+
   for id in 0..trees.holes.size {
     if hole(trees, id) == name { return id }
   }

@@ -106,6 +106,12 @@ fn ask(current: Game, seat: Seat, edit input: io.Reader) -> Pick? {
 
 // Returns the turn that was typed, or fails with the first thing that's wrong with it.
 fn check_fitting(trees: Stand, seat: Seat, typed: TypedFitting) -> Fitting {
+  claim if succeeds {
+    is_allowed(trees, seat, typed) and is_meant(trees, typed, result)
+  } else {
+    not is_allowed(trees, seat, typed)
+  }
+
   :plate(name) = typed else return :pass
   id = names.find_hole(trees, name) else fail PlateRefusal.no_hole(name)
   if trees.holes[id].has_plate { fail PlateRefusal.has_plate(name) }
@@ -133,6 +139,23 @@ fn autumn_hint(current: Game) -> Text {
 // the input ends.
 fn ask_fitting(current: Game, seat: Seat, edit input: io.Reader) -> Fitting? {
   proved require current.phase() == :autumn(seat)
+  claim if succeeds and result is some(:plate(id)) { stand.may_plate(current.stand, seat, id) }
+
+  // The turn goes to the first legal plate or pass that's typed, and no other line can use it up.
+  claim if succeeds and result is some(fitting) {
+    last commands.parse(_) returned some(:fit(typed)) and is_meant(current.stand, typed, fitting)
+  }
+
+  claim every commands.parse(_) returned command {
+    if command is some(:fit(typed)) and is_allowed(current.stand, seat, typed) {
+      succeeds and result is some(fitting) and is_meant(current.stand, typed, fitting)
+    }
+  }
+
+  // A mistyped line can't end the game either.
+  claim if succeeds and result is none {
+    last commands.parse(_) returned some(:quit) or last io.Reader.read_line returned none
+  }
 
   trees = current.stand
   say(board.for_autumn(current, seat))
@@ -206,6 +229,16 @@ pub fn play(take start: Game, humans: Size) {
   // No pick goes around those two claims.
   claim never uses Game.draft except [draft]
 
+  // In autumn too, a seat gets just what the computer chose, or what the person typed.
+  claim before Game.fit(position, fitting) {
+    position.fitters.first() is some(seat)
+      and if seat >= humans {
+        fitting == computer.choose_fitting(position)
+      } else {
+        last ask_fitting(seat: seat) returned typed and typed == fitting
+      }
+  }
+
   var current = start, input = io.stdin()
   welcome(current.scores.size, humans)
   say(story.spring(current, []))
@@ -240,4 +273,16 @@ pub fn play(take start: Game, humans: Size) {
   }
 
   Console.print("The game is left unfinished.")
+}
+
+// The rest of this file states the rules for the claims, apart from the code that follows them.
+
+spec fn is_allowed(trees: Stand, seat: Seat, typed: TypedFitting) -> Bool {
+  :plate(name) = typed else return true
+  names.find_hole(trees, name) is some(id) and stand.may_plate(trees, seat, id)
+}
+
+spec fn is_meant(trees: Stand, typed: TypedFitting, fitting: Fitting) -> Bool {
+  :plate(name) = typed else return fitting is :pass
+  fitting is :plate(id) and names.find_hole(trees, name) == id
 }
