@@ -28,7 +28,7 @@ Each player has 2 metal plates for the whole game, or from 0 to 5 by `--plates`.
 - After each arrival and each winter, no bird prefers a suitable hole that's empty or held by a weaker bird. Of two holes that are as good, it prefers the older.
 - No hole has two tenants, and every tenant's entrance is within its range.
 - No pick and no winter shrinks or removes a hole. A woodpecker adds one 3 cm hole in the chosen tree, and no pick changes the holes in any other way.
-- A winter widens each hole by just its tenant's amount, and just the birds whose time is up leave.
+- A winter widens each hole that has no plate by just its tenant's amount, and just the birds whose time is up leave.
 - Every chain of evictions ends. The moves that the game returns for a pick or a new spring have every change of home and nothing else, from the strongest bird down. Only a weaker bird is evicted, and its own move comes later in the list.
 
 **The draft and the score**
@@ -36,25 +36,33 @@ Each player has 2 metal plates for the whole game, or from 0 to 5 by `--plates`.
 - No card is dealt twice, and no two birds are equally strong, even in a preview or in a future that the computer imagines.
 - A flock always has two more birds than there are picks left, in every spring.
 - Each spring, players pick from the lowest score to the highest, and then back again.
-- Scores start at 0, no pick changes them, and each summer adds just the broods of that player's nesting birds. The winners are exactly those with the highest score.
+- Scores start at 0, nothing but a summer changes them, and each summer adds just the broods of that player's nesting birds. The winners are exactly those with the highest score.
+
+**The plates**
+- A plated hole never changes width or loses its plate.
+- Everyone starts with the game's number of plates, and no hole has one. Only a turn in autumn fits or spends one.
+- Every summer but the last is followed by one turn each for just those who have a plate, and a bird nesting in a hole without one. They go from the highest score down, with ties in seat order.
+- A turn plates one such hole of that player's and costs them one plate, or else it's a pass, which leaves the stand and the plates as they were. Nobody's plates go below 0.
 
 **The players and the program**
 - A person's turn goes to just the pick that was read from their line, and a legal one is always taken. No computer picks for them, no other line uses up the turn, and only `quit` or the end of the input gives up the game.
 - A computer always makes a legal pick, and never sees a hidden card. Two games with the same stand, flock, scores and turns, and the same cards left to deal, get the same pick, whichever flocks are to come. The cards left are just those that haven't been in a flock.
+- Both of those hold in autumn too. A person's turn goes to the first legal plate or pass that's read from their lines, and a slip, a `try` or a hint never uses it up. A computer's plate is legal, and depends only on the stand, the flock, the scores, the turns, the players' plates and which cards are left.
 - No option and no input makes the program panic in the middle of a game, or anywhere else. That doesn't cover running out of memory, or output that can't be written.
 
 **Where the proofs stop**
 - They take as given the numbers in src/birds.stet, and how many fledglings a bird raises in a hole, which is also what it prefers. Those are only tested.
-- They're about the game's state and its lists of moves. That what's printed matches those, and that a typed line is read as the pick that was meant, are only tested.
+- They're about the game's state and its lists of moves. That what's printed matches those, and that a typed line is read as the pick or the hole that was meant, are only tested. So is that the options reach the game.
 - They rely on what Stet's own libraries claim, some of which isn't proved.
 
 ## What's only tested
-- A referee follows whole games from their printed lines alone, with its own copy of the numbers and none of the game's code. It works out what each chain, preview, board of holes, row of the flock, summer, winter and verdict should say, and checks that a person is shown the holes and the whole flock before picking. Another test leaves out each line of a game in turn, and the referee has to notice.
+- A referee follows whole games from their printed lines alone, with its own copy of the numbers and none of the game's code. It works out what each chain, preview, board of holes, row of the flock, summer, autumn, tried plate, winter and verdict should say, and checks that a person is shown the holes and the whole flock before picking, and the holes before plating. Another test leaves out each line of a game in turn, and the referee has to notice.
+- The owner's sample games with plates are printed exactly as in test/transcripts/, and the example above runs as shown.
 - The story of a pick says what became of the newcomer, and of every bird that it moved.
 - Settling is compared with a slow model that acts out each eviction.
-- The starting holes, that the board hides nothing about them, that ties in the order of picks can go either way, and that a seed repeats a game.
+- The starting holes, that the board hides nothing about them, that ties in the order of picks can go either way, that a seed repeats a game, and that it deals the same flocks whatever is plated.
 - Reading commands, and the replies to a mistyped line, a hint or a `try`. Typing what a refusal advises does what was first asked.
 - The exit codes, including 1 for input that can't be read.
-- The computer's judgment: in set positions, some of them from every seat, and by beating a player who only thinks of this summer in at least 28 games of 40.
+- The computer's judgment: in set positions, some of them from every seat, and by beating a player who only thinks of this summer in at least 28 games of 40. With plates, it beats a copy of itself that always passes in at least 60 games of 100. With none, three games end in the scores that they did before there were plates.
 
 None of the game's rules is left to a check at run time.
