@@ -1,8 +1,7 @@
 # Notes
 
 ## Open questions
-- **Should the answer to a `try` that can't be read say `try`?** It doesn't. In autumn, `try ash` gets "That isn't a command. Type a hole's name, or pass.", in the owner's words, much as `try owl` does in spring. A player who then leaves out the `try` fits the plate. Rule 6 is read as being about advice that spells out a line to type.
-- **May README.md's example name `--plates 0`?** It does now, so that it runs as shown. With plates, Blue's computer plates ash3 in that game's first autumn, which it reckons is worth 10 fledglings, and the chain is another one.
+- **What should be dealt when three or four players want a longer game than the deck has cards for?** The ticket allows 3 to 10 springs, but the 60 cards last 10 springs for two players, 7 for three and 6 for four. After that a flock would run out, against rule 8. So just those games are refused, as a bad `--springs`. Three play by default, so 8 to 10 springs need `--players 2`. To allow them, either cards would have to return to the deck, so that a bird that left "for good" is dealt again, or there would have to be new cards, with strengths above 60.
 
 ## Rules that must always hold
 1. Once the birds have settled, none prefers a hole that suits it and is empty or held by a weaker bird.
@@ -16,6 +15,9 @@
 9. A plated hole never changes width or loses its plate, and every other hole is widened by its tenant.
 10. Nobody fits more plates than they were given, more than one in an autumn, or one where their own bird isn't nesting.
 11. In autumn too, a slip, a `try` or a hint never costs me my turn or a plate, and no computer sees a hidden card.
+12. A game that's played out scores exactly as many summers as it announced, and has no autumn after the last.
+13. A seed deals the same starting holes at any length, and the same flock in each spring that two games share.
+14. Without `--springs`, or with `--springs 6`, every game prints just what it did before there was that option, the computers' picks and plates included.
 
 ## Other rules
 The numbers for each species and tree are in src/birds.stet, and `rules` prints them.
@@ -34,20 +36,27 @@ The numbers for each species and tree are in src/birds.stet, and `rules` prints 
 - A bird's time runs while it waits. One that widens its hole beyond its own range has to move.
 - A bird moves to a better hole as soon as it can get one, even if nobody has put it out.
 - People take the first seats, in the order Red, Blue, Green, Gold.
-- The same seed, picks and plates give the same game. A seed deals the same starting holes and flocks, whatever is picked or plated. The seed is on the first line.
+- The same seed, options, picks and plates give the same game. A seed deals the same starting holes and flocks, whatever is picked or plated. The seed is on the first line.
 - Commands ignore case, a blank line is `look`, and a pick may be written `draft 55` or `owl 55`.
 - A typed line has no longest length. It's held whole, in up to about 22 times its size.
 - `quit` or the end of the input stops the game with no winner, and exits with 0. A bad option exits with 2, and input that can't be read with 1. Nothing is saved.
 - A closed pipe stops the game with 141. If the output can't be written for another reason, such as a full disk, the game goes on, and says so and exits with 101 when it ends.
 
+### The length of a game
+- A game lasts 6 springs, or 3 to 10 by `--springs`, but at most 7 for three players and 6 for four. Any other length is a bad option, and the error names `--springs`.
+- The headings and `rules` give the game's own length. It changes neither the number of plates nor how long a bird stays.
+- On the board, a bird that stays through the last summer is there until "the end", and any other gives its last summer. Holes show growth in every year but the last.
+- Computers and `hint` look ahead to the end of this game and no further, and count the autumns that it has left.
+
 ### Plates
 - Each player has 2 for the whole game, or 0 to 5 by `--plates`. Unused ones score nothing. Birds fit, choose and fight over a plated hole like any other.
-- Autumn comes between summer and winter, in years 1 to 5. Players get one turn each, from the highest score down, with ties in seat order. A turn plates one hole or passes.
+- Autumn comes between summer and winter, in every year but the last. Players get one turn each, from the highest score down, with ties in seat order. A turn plates one hole or passes.
 - The hole must have no plate, and its tenant must be that player's, even one that's about to leave or that widens nothing. A player with no plate or no such hole is skipped, and if everyone is, autumn isn't announced.
 - A person types `ash2`, `plate ash2` or `pass`. With `try` first, they see the winter and next spring's opening chain if no more plates were fitted, and nothing of the next flock.
 - A refusal is the first that applies, with or without `try`: it isn't a command, there's no such hole, the hole has a plate, or the player has no bird in it.
+- A `try` that can't be read, such as `try ash`, gets the same "That isn't a command." as any other such line, with no `try` in its advice. Rule 6 is about advice that spells out a line to type.
 - A hole's name is a tree and digits, spelled as on the board. So there's no hole `ash0` or `ash02`, and `yew1`, `ash 2` and `plate pass` aren't commands.
 - In spring, a line that would plate a hole, or try to, gets "Plates are fitted in autumn.", whether or not there's such a hole or a plate. `pass` and `try pass` aren't commands then, and nor is a pick in autumn.
 - A plated hole's bar ends in `|` and shows no growth. A person's board has "Plates left" while anyone has one. Winter says that a plate keeps a hole's width only where its tenant would have widened it.
 - Computers plate by looking ahead to the end of the game, and save a plate unless it gains more than 3 fledglings on the average rival. One with a plate for every autumn that's left fits it for any gain. In games for two, one beats a copy of itself that always passes at least 60 times in 100. Their picks allow for the plates already fitted.
-- With `--plates 0`, there's no autumn, though `rules` and `help` still tell of it.
+- With `--plates 0`, there's no autumn, though `rules` and `help` still tell of it. README.md's example names that option, so that it runs as shown.
