@@ -17,12 +17,16 @@ fn entrance(trees: Stand, id: HoleId) -> List<Text> {
 
   now = trees.holes[id].width
   if trees.holes[id].has_plate { return ["{"#".repeat(now)}|", "{now}"] }
-  next = if trees.spring < game.springs { trees.next_width(id) } else { now }
+  next = if trees.spring < game.usual_springs { trees.next_width(id) } else { now }
   ["{"#".repeat(now)}{"+".repeat(next - now)}", if next > now { "{now} > {next}" } else { "{now}" }]
 }
 
 fn stay(resident: Resident) -> Text {
-  if resident.last_spring >= game.springs { "the end" } else { "summer {resident.last_spring}" }
+  if resident.last_spring >= game.usual_springs {
+    "the end"
+  } else {
+    "summer {resident.last_spring}"
+  }
 }
 
 pub fn holes(trees: Stand) -> List<Text> {

@@ -43,7 +43,7 @@ test "two sets of starting holes look the same only if they are" (sites: List<Si
 
 test "no widening is promised in the last spring" {
   var trees = Stand.new([hole(:ash, 4)])
-  for _ in 1..game.springs { _ = trees.pass_year() }
+  for _ in 1..game.usual_springs { _ = trees.pass_year() }
   _ = trees.admit(card(40), 0)
   expect holes(trees)[1] == "  ash1  1st   ####      4   Red's starling 40  5       the end"
 }

@@ -23,7 +23,7 @@ type Outlook {
   later_picks: Size,  // how many birds will be drafted after this one, this spring
 }
   claim game.are_all_different(@stand, @flock, @undealt)
-  claim not @flock.is_empty() and 1 <= @stand.spring <= game.springs and @seat < @players
+  claim not @flock.is_empty() and 1 <= @stand.spring <= game.usual_springs and @seat < @players
 
 fn Outlook.of(current: Game) -> Outlook {
   require not current.turns.is_empty()
@@ -101,7 +101,7 @@ fn Outlook.summer_lead(self, trees: Stand) -> Int {
 fn Outlook.lead_after(self, pick: Pick, future: Future) -> Int {
   proved require is_possible(self, future)
   proved require any bird in @flock { game.is_pick_of(pick, bird) }
-  claim result.abs() <= most_lead * game.springs
+  claim result.abs() <= most_lead * game.usual_springs
 
   bird = pick.bird_in(@flock) catch _ { panic("only legal picks are tried") }
   var trees = copy @stand
@@ -115,15 +115,15 @@ fn Outlook.lead_after(self, pick: Pick, future: Future) -> Int {
 // Returns how far this player gets ahead, from the spring that `start` is in to the last. `soon`
 // are the birds that have still to arrive in that spring.
 fn Outlook.lead_from(self, take start: Stand, take soon: List<Arrival>, later: [Arrival]) -> Int {
-  proved require 1 <= start.spring <= game.springs and can_arrive(start, soon, later)
+  proved require 1 <= start.spring <= game.usual_springs and can_arrive(start, soon, later)
   proved require later.all_distinct(arrival => arrival.bird.strength)
-  claim result.abs() <= most_lead * game.springs
+  claim result.abs() <= most_lead * game.usual_springs
 
   // Guessed birds drill, widen and evict, but they belong to an empty seat and score for nobody.
   nobody = @players
   var trees = start, arrivals = soon, lead = 0, dealt = 0
   loop {
-    invariant trees.spring <= game.springs and lead.abs() <= most_lead * (trees.spring - 1)
+    invariant trees.spring <= game.usual_springs and lead.abs() <= most_lead * (trees.spring - 1)
     invariant dealt <= later.size and can_arrive(trees, arrivals, later[dealt..])
 
     for at, arrival in arrivals {
@@ -133,7 +133,7 @@ fn Outlook.lead_from(self, take start: Stand, take soon: List<Arrival>, later: [
     }
 
     lead += @summer_lead(trees)
-    if trees.spring >= game.springs { return lead }
+    if trees.spring >= game.usual_springs { return lead }
     _ = trees.pass_year()
     arrivals = copy later[dealt..].first_items(game.picks_each * @players)
     dealt += arrivals.size
@@ -160,9 +160,9 @@ pub fn choose(current: Game) -> Pick uses nothing {
 
 // Returns how far this player gets ahead in the springs to come, if no other plate is fitted.
 fn Outlook.lead_after_fitting(self, fitting: Fitting, future: Future) -> Int {
-  proved require is_possible(self, future) and @stand.spring < game.springs
+  proved require is_possible(self, future) and @stand.spring < game.usual_springs
   proved require if fitting is :plate(id) { id < @stand.holes.size }
-  claim result.abs() <= most_lead * game.springs
+  claim result.abs() <= most_lead * game.usual_springs
 
   var trees = copy @stand
   if fitting is :plate(id) { trees.fit_plate(id) }
@@ -172,12 +172,12 @@ fn Outlook.lead_after_fitting(self, fitting: Fitting, future: Future) -> Int {
 }
 
 fn Outlook.best_fitting(self, plates: PlateCount) -> Fitting {
-  proved require @stand.spring < game.springs
+  proved require @stand.spring < game.usual_springs
   claim terminates
   claim if result is :plate(id) { stand.may_plate(@stand, @seat, id) }
 
   // A player with a plate for every autumn that's left has no reason to save one.
-  autumns_left = game.springs - @stand.spring
+  autumns_left = game.usual_springs - @stand.spring
   least_gain = if plates < autumns_left { small_gain * (@players - 1) * future_count } else { 0 }
 
   futures = @futures()

@@ -5,7 +5,10 @@ import ./chain { Move }
 import ./nesting { Hole, HoleId, Seat }
 import ./stand { Stand }
 
-pub const springs = 6
+pub const usual_springs = 6
+pub const most_springs = 10
+
+pub type SpringCount = Int where 3 <= it <= most_springs
 
 // The draft goes down the table and back, so each player picks twice a spring.
 pub const picks_each = 2
@@ -13,10 +16,10 @@ pub const picks_each = 2
 // Even the last pick has this many other birds to turn down.
 const spare_birds = 2
 
-// The deck has just enough cards for four.
+// The deck has just enough cards for four, in a game of the usual length.
 pub type PlayerCount = Int where 2 <= it <= 4
 
-// A player can fit one plate in each of the five autumns.
+// A player can fit one plate in each of the usual five autumns.
 pub type PlateCount = Int where 0 <= it <= 5
 
 // The holes that a game starts with, two for each player and two more. The first is in the Old Oak.
@@ -35,6 +38,7 @@ pub type Season = spring | autumn | over
 pub type Phase = draft(Seat) | summer | autumn(Seat) | winter | over
 
 pub type Game {
+  pub readonly springs: SpringCount,  // how long it lasts
   pub readonly stand: Stand,
   pub readonly scores: List<Size>,
   pub readonly flock: List<Bird>,    // the birds that can still be drafted this spring
@@ -46,7 +50,7 @@ pub type Game {
   rng: random.Rng,
 }
   claim are_all_different(@stand, @flock, @undealt)
-  claim 2 <= @scores.size <= 4 and 1 <= @stand.spring <= springs
+  claim 2 <= @scores.size <= 4 and 1 <= @stand.spring <= @springs
   claim every seat in @turns { seat < @scores.size }
   claim every resident in @stand.residents { resident.owner < @scores.size }
   claim every score in @scores {
@@ -57,7 +61,7 @@ pub type Game {
   // Birds are drafted in spring, and plates are fitted in autumn, which the last year doesn't have.
   claim @turns.is_empty() or @season is :spring
   claim @fitters.is_empty() or @season is :autumn
-  claim if @season is :autumn { @stand.spring < springs }
+  claim if @season is :autumn { @stand.spring < @springs }
 
   // Nobody has two turns in an autumn, or a turn without a plate to fit.
   claim @plates.size == @scores.size and @fitters.all_distinct(seat => seat)
@@ -65,7 +69,8 @@ pub type Game {
 
   // No flock runs out, and the deck has a full one for each spring to come.
   claim @flock.size == @turns.size + 2
-  claim @undealt.size >= (springs - @stand.spring) * flock_size(@scores.size)
+  claim @undealt.size >= (@springs - @stand.spring) * flock_size(@scores.size)
+  claim every method { @springs == (old self).springs }
   claim every method { stand.only_widened((old self).stand.holes, @stand.holes) }
   claim every method { stand.plates_hold((old self).stand.holes, @stand.holes) }
   claim every method except [end_spring] { @scores == (old self).scores }
@@ -77,7 +82,19 @@ pub type Game {
 
   claim every method except [end_spring, fit] { @fitters == (old self).fitters }
 
-pub fn Game.new(players: PlayerCount, seed: u64, plates_each: PlateCount) -> Game {
+// Whether the deck has a full flock for every spring. No card is dealt twice.
+pub fn deck_lasts(players: PlayerCount, springs: SpringCount) -> Bool {
+  springs * (picks_each * players + spare_birds) <= birds.deck_size
+}
+
+pub fn Game.new(
+  players: PlayerCount,
+  seed: u64,
+  plates_each: PlateCount,
+  springs: SpringCount = usual_springs,
+) -> Game {
+  require deck_lasts(players, springs)
+  claim result.springs == springs
   claim result.scores.size == players and every score in result.scores { score == 0 }
   claim result.stand.spring == 1 and result.stand.residents.is_empty() and result.season is :spring
   claim is_fair_order(result.scores, result.turns)
@@ -91,7 +108,18 @@ pub fn Game.new(players: PlayerCount, seed: u64, plates_each: PlateCount) -> Gam
   turns = order_of_picks(scores, edit rng)
   flock = deal(edit undealt, turns.size + spare_birds, edit rng)
   plates = List.filled(players, plates_each)
-  Game { stand: trees, scores, flock, turns, undealt, season: :spring, plates, fitters: [], rng }
+  Game {
+    springs,
+    stand: trees,
+    scores,
+    flock,
+    turns,
+    undealt,
+    season: :spring,
+    plates,
+    fitters: [],
+    rng,
+  }
 }
 
 fn starting_holes(players: PlayerCount, edit rng: random.Rng) -> List<Hole> {
@@ -216,7 +244,7 @@ pub fn Game.draft(edit self, pick: Pick) -> List<Move> {
 // Scores the summer's fledglings, and then either ends the game or begins the autumn.
 pub fn Game.end_spring(edit self) {
   require @phase() is :summer
-  claim @season == if @stand.spring >= springs { Season.over } else { Season.autumn }
+  claim @season == if @stand.spring >= @springs { Season.over } else { Season.autumn }
   claim @scores.size == old @scores.size
   claim every seat in 0..@scores.size {
     @scores[seat] == (old @scores)[seat] + raised_by(old @stand, seat)
@@ -226,7 +254,7 @@ pub fn Game.end_spring(edit self) {
   claim if @season is :autumn { is_autumn_order(@stand, @scores, @plates, @fitters) }
 
   for seat, edit score in @scores { score += @stand.fledglings(seat) }
-  if @stand.spring >= springs {
+  if @stand.spring >= @springs {
     @season = :over
     return
   }

@@ -84,14 +84,37 @@ test "a plate is spent on one hole, a pass spends nothing, and either ends the t
   expect game.stand.holes[id].has_plate and game.stand.holes.count(one => one.has_plate) == 1
 }
 
-test "any game lasts six springs, with twelve birds each and no card dealt twice" (
+test "the deck lasts ten springs for two players, seven for three and six for four" {
+  (players, longest) = each((2, 10), (3, 7), (4, 6))
+  for springs in 3..=10 { expect deck_lasts(players, springs) == (springs <= longest) }
+}
+
+test "a seed deals the same holes and flocks at any length" (seed: u64) {
+  (players, longest) = each((2, 10), (3, 7), (4, 6))
+  for springs in 3..longest {
+    var short = Game.new(players, seed, 0, springs), long = Game.new(players, seed, 5, longest)
+    expect short.stand == long.stand
+    for _ in 0..springs {
+      expect short.flock == long.flock
+      short.draft_strongest()
+      long.draft_strongest()
+      short.finish_year()
+      long.finish_year()
+    }
+  }
+}
+
+test "any game lasts as long as was asked, with two birds each a spring and no card dealt twice" (
   players: PlayerCount,
   seed: u64,
   plates: PlateCount,
 ) {
-  var game = Game.new(players, seed, plates), rng = random.stream(seed, 1), dealt = List<Bird>()
+  springs = each(3..11)
+  if not deck_lasts(players, springs) { return }
+  var game = Game.new(players, seed, plates, springs)
+  var rng = random.stream(seed, 1), dealt = List<Bird>()
   var drafted = List.filled(players, 0), raised = List.filled(players, 0)
-  for _ in 0..6 {
+  for _ in 0..springs {
     expect game.flock.size == 2 * players + 2
     dealt.extend(game.flock)
     while game.phase() is :draft(seat) {
@@ -114,6 +137,6 @@ test "any game lasts six springs, with twelve birds each and no card dealt twice
 
   expect game.phase() == :over and Set.of(dealt).size == dealt.size
   for seat in 0..players {
-    expect drafted[seat] == 12 and game.scores[seat] == raised[seat]
+    expect drafted[seat] == 2 * springs and game.scores[seat] == raised[seat]
   }
 }

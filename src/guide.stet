@@ -20,7 +20,7 @@ pub const help = """
 
 pub fn rules() -> Text {
   """
-    Draft {game.picks_each} birds a spring, for {game.springs} springs. Whoever raises the most fledglings wins.
+    Draft {game.picks_each} birds a spring, for {game.usual_springs} springs. Whoever raises the most fledglings wins.
 
     {species_table().join("\n")}
 
