@@ -15,6 +15,7 @@ const small_gain = 3
 
 // What every player can see. The computer plans from this alone, so it can't know the next flock.
 type Outlook {
+  springs: game.SpringCount,
   stand: Stand,
   flock: List<Bird>,
   undealt: List<Bird>,
@@ -23,12 +24,13 @@ type Outlook {
   later_picks: Size,  // how many birds will be drafted after this one, this spring
 }
   claim game.are_all_different(@stand, @flock, @undealt)
-  claim not @flock.is_empty() and 1 <= @stand.spring <= game.usual_springs and @seat < @players
+  claim not @flock.is_empty() and 1 <= @stand.spring <= @springs and @seat < @players
 
 fn Outlook.of(current: Game) -> Outlook {
   require not current.turns.is_empty()
 
   Outlook {
+    springs: current.springs,
     stand: current.stand,
     flock: current.flock,
     undealt: current.undealt,
@@ -42,6 +44,7 @@ fn Outlook.in_autumn(current: Game) -> Outlook {
   require not current.fitters.is_empty()
 
   Outlook {
+    springs: current.springs,
     stand: current.stand,
     flock: current.flock,
     undealt: current.undealt,
@@ -101,7 +104,7 @@ fn Outlook.summer_lead(self, trees: Stand) -> Int {
 fn Outlook.lead_after(self, pick: Pick, future: Future) -> Int {
   proved require is_possible(self, future)
   proved require any bird in @flock { game.is_pick_of(pick, bird) }
-  claim result.abs() <= most_lead * game.usual_springs
+  claim result.abs() <= most_lead * @springs
 
   bird = pick.bird_in(@flock) catch _ { panic("only legal picks are tried") }
   var trees = copy @stand
@@ -115,15 +118,15 @@ fn Outlook.lead_after(self, pick: Pick, future: Future) -> Int {
 // Returns how far this player gets ahead, from the spring that `start` is in to the last. `soon`
 // are the birds that have still to arrive in that spring.
 fn Outlook.lead_from(self, take start: Stand, take soon: List<Arrival>, later: [Arrival]) -> Int {
-  proved require 1 <= start.spring <= game.usual_springs and can_arrive(start, soon, later)
+  proved require 1 <= start.spring <= @springs and can_arrive(start, soon, later)
   proved require later.all_distinct(arrival => arrival.bird.strength)
-  claim result.abs() <= most_lead * game.usual_springs
+  claim result.abs() <= most_lead * @springs
 
   // Guessed birds drill, widen and evict, but they belong to an empty seat and score for nobody.
   nobody = @players
   var trees = start, arrivals = soon, lead = 0, dealt = 0
   loop {
-    invariant trees.spring <= game.usual_springs and lead.abs() <= most_lead * (trees.spring - 1)
+    invariant trees.spring <= @springs and lead.abs() <= most_lead * (trees.spring - 1)
     invariant dealt <= later.size and can_arrive(trees, arrivals, later[dealt..])
 
     for at, arrival in arrivals {
@@ -133,7 +136,7 @@ fn Outlook.lead_from(self, take start: Stand, take soon: List<Arrival>, later: [
     }
 
     lead += @summer_lead(trees)
-    if trees.spring >= game.usual_springs { return lead }
+    if trees.spring >= @springs { return lead }
     _ = trees.pass_year()
     arrivals = copy later[dealt..].first_items(game.picks_each * @players)
     dealt += arrivals.size
@@ -160,9 +163,9 @@ pub fn choose(current: Game) -> Pick uses nothing {
 
 // Returns how far this player gets ahead in the springs to come, if no other plate is fitted.
 fn Outlook.lead_after_fitting(self, fitting: Fitting, future: Future) -> Int {
-  proved require is_possible(self, future) and @stand.spring < game.usual_springs
+  proved require is_possible(self, future) and @stand.spring < @springs
   proved require if fitting is :plate(id) { id < @stand.holes.size }
-  claim result.abs() <= most_lead * game.usual_springs
+  claim result.abs() <= most_lead * @springs
 
   var trees = copy @stand
   if fitting is :plate(id) { trees.fit_plate(id) }
@@ -172,12 +175,12 @@ fn Outlook.lead_after_fitting(self, fitting: Fitting, future: Future) -> Int {
 }
 
 fn Outlook.best_fitting(self, plates: PlateCount) -> Fitting {
-  proved require @stand.spring < game.usual_springs
+  proved require @stand.spring < @springs
   claim terminates
   claim if result is :plate(id) { stand.may_plate(@stand, @seat, id) }
 
   // A player with a plate for every autumn that's left has no reason to save one.
-  autumns_left = game.usual_springs - @stand.spring
+  autumns_left = @springs - @stand.spring
   least_gain = if plates < autumns_left { small_gain * (@players - 1) * future_count } else { 0 }
 
   futures = @futures()
@@ -207,7 +210,7 @@ pub fn choose_fitting(current: Game) -> Fitting uses nothing {
 // who counts the cards knows which are left, but nothing about their order.
 pub proof fn sees_no_hidden_card(one: Game, other: Game) {
   require not one.turns.is_empty() and one.turns == other.turns and one.scores == other.scores
-  require one.stand == other.stand and one.flock == other.flock
+  require one.stand == other.stand and one.flock == other.flock and one.springs == other.springs
   require one.undealt.all(card => other.undealt.has(card))
   require other.undealt.all(card => one.undealt.has(card))
   claim choose(one) == choose(other)
@@ -219,6 +222,7 @@ pub proof fn sees_no_hidden_card(one: Game, other: Game) {
 pub proof fn plates_by_no_hidden_card(one: Game, other: Game) {
   require not one.fitters.is_empty() and one.fitters == other.fitters and one.plates == other.plates
   require one.stand == other.stand and one.flock == other.flock and one.scores == other.scores
+  require one.springs == other.springs
   require one.undealt.all(card => other.undealt.has(card))
   require other.undealt.all(card => one.undealt.has(card))
   claim choose_fitting(one) == choose_fitting(other)

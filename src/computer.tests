@@ -2,8 +2,16 @@ import ./nesting { Hole }
 import ./samples { card, hole }
 
 // Seat 0 has the last pick of a spring in a game for two, and no more birds will come.
-fn last_turn(take trees: Stand, flock: [Int]) -> Outlook {
-  Outlook { stand: trees, flock: flock.map(card), undealt: [], seat: 0, players: 2, later_picks: 0 }
+fn last_turn(take trees: Stand, flock: [Int], springs: game.SpringCount = 6) -> Outlook {
+  Outlook {
+    springs,
+    stand: trees,
+    flock: flock.map(card),
+    undealt: [],
+    seat: 0,
+    players: 2,
+    later_picks: 0,
+  }
 }
 
 fn last_pick(take trees: Stand, flock: [Int]) -> Pick { last_turn(trees, flock).best_pick() }
@@ -25,6 +33,22 @@ test "in the last spring, what a hole will become is worth nothing" {
   var trees = stand_in(6, [hole(:oak, 6), hole(:ash, 2)])
   _ = trees.admit(card(40), 1)
   expect last_pick(trees, [55, 5]).strength == 5
+}
+
+test "its pick looks ahead to the end of this game, and no further" {
+  springs = each(3..11)
+  spring = each(1..springs + 1)
+
+  // The rival's starling raises 4 in the oak. The owl waits a summer, and then raises 4 there for
+  // three. The wren raises 6 in the ash for two.
+  var trees = stand_in(spring, [hole(:oak, 6), hole(:ash, 2)])
+  _ = trees.admit(card(40), 1)
+  outlook = last_turn(trees, [55, 5], springs)
+  future = Future { this_spring: [], later: [] }
+  years = min(springs - spring, 3)
+  expect outlook.lead_after(Pick { strength: 55 }, future) == [-4, 0, 4, 8][years]
+  expect outlook.lead_after(Pick { strength: 5 }, future) == [2, 4, 4, 4][years]
+  expect outlook.best_pick().strength == [5, 5, 55, 55][years]
 }
 
 test "it drills where its waiting starling will do best, once the hole is wide enough" {
@@ -113,6 +137,30 @@ test "it saves a plate that would gain little, unless it has one for every autum
   expect last_turn(trees, [1]).best_fitting(1) == :plate(0)
 }
 
+test "it saves plates by the autumns that this game has left" {
+  springs = each(3..11)
+  spring = each(2..springs)
+
+  // A plate keeps the starling in the fir for a summer, where it raises 2, and then it leaves.
+  var trees = stand_in(spring - 1, [hole(:fir, 5)])
+  _ = trees.admit(card(40), 0)
+  _ = trees.pass_year()
+  for plates in 1..=5 {
+    fitting = last_turn(trees, [1], springs).best_fitting(plates)
+    expect fitting == if plates >= springs - spring { Fitting.plate(0) } else { Fitting.pass }
+  }
+}
+
+test "it doesn't plate for a gain that would come after the end" {
+  // The starling outgrows the ash in its third spring.
+  springs = each(3..11)
+  for (autumns_left, fitting) in [(2, Fitting.plate(0)), (1, Fitting.pass)] {
+    var trees = stand_in(springs - autumns_left, [hole(:ash, 5)])
+    _ = trees.admit(card(40), 0)
+    expect last_turn(trees, [1], springs).best_fitting(5) == fitting
+  }
+}
+
 test "it plates against birds that haven't been dealt yet" {
   var trees = stand_in(4, [])
   _ = trees.admit(card(20), 0, :ash)
@@ -122,12 +170,13 @@ test "it plates against birds that haven't been dealt yet" {
 }
 
 test "it knows just what a person who counts the cards would" {
-  players = each(2..5)
-  var current = Game.new(players, 11, 2), seen = Set<Bird>()
+  (players, springs) = each((2, 6), (3, 6), (4, 6), (2, 10), (3, 7), (4, 3))
+  var current = Game.new(players, 11, 2, springs), seen = Set<Bird>()
   while current.phase() != :over {
     seen.extend(current.flock)
     while current.phase() is :draft(seat) {
       counted = Outlook {
+        springs,
         stand: current.stand,
         flock: current.flock,
         undealt: birds.deck().filter(bird => not seen.has(bird)),
@@ -143,6 +192,7 @@ test "it knows just what a person who counts the cards would" {
     current.end_spring()
     while current.phase() is :autumn(seat) {
       counted = Outlook {
+        springs,
         stand: current.stand,
         flock: current.flock,
         undealt: birds.deck().filter(bird => not seen.has(bird)),
