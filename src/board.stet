@@ -1,7 +1,7 @@
 // Shows how things stand. Each function returns the lines to print.
 import unicode
 import ./birds { Bird, Tree }
-import ./game { Game }
+import ./game { Game, SpringCount }
 import ./names
 import ./nesting { HoleId, Resident, Seat }
 import ./stand { Stand }
@@ -12,24 +12,21 @@ pub fn columns(rows: [List<Text>]) -> List<Text> {
 
 // Draws a # for each cm of the entrance, and then a + for each that its tenant will add, or a | for
 // a plate.
-fn entrance(trees: Stand, id: HoleId) -> List<Text> {
+fn entrance(trees: Stand, id: HoleId, springs: SpringCount) -> List<Text> {
   proved require id < trees.holes.size
 
   now = trees.holes[id].width
   if trees.holes[id].has_plate { return ["{"#".repeat(now)}|", "{now}"] }
-  next = if trees.spring < game.usual_springs { trees.next_width(id) } else { now }
+  next = if trees.spring < springs { trees.next_width(id) } else { now }
   ["{"#".repeat(now)}{"+".repeat(next - now)}", if next > now { "{now} > {next}" } else { "{now}" }]
 }
 
-fn stay(resident: Resident) -> Text {
-  if resident.last_spring >= game.usual_springs {
-    "the end"
-  } else {
-    "summer {resident.last_spring}"
-  }
+fn stay(resident: Resident, springs: SpringCount) -> Text {
+  if resident.last_spring >= springs { "the end" } else { "summer {resident.last_spring}" }
 }
 
-pub fn holes(trees: Stand) -> List<Text> {
+// `springs` is how long the game lasts.
+pub fn holes(trees: Stand, springs: SpringCount) -> List<Text> {
   proved require every resident in trees.residents { names.has_color(resident) }
 
   var rows: List<List<Text>> = [["Hole", "Made", "Entrance", "cm", "Tenant", "Raises", "Until"]]
@@ -37,9 +34,9 @@ pub fn holes(trees: Stand) -> List<Text> {
     for id, hole in trees.holes {
       if hole.tree != tree { continue }
       var row: List<Text> = [names.hole(trees, id), names.ordinal(id)]
-      row.append(entrance(trees, id))
+      row.append(entrance(trees, id, springs))
       if trees.tenant(id) is some(tenant) {
-        row.append([names.resident(tenant), "{trees.brood(tenant)}", stay(tenant)])
+        row.append([names.resident(tenant), "{trees.brood(tenant)}", stay(tenant, springs)])
       } else {
         row.push("-")
       }
@@ -50,7 +47,7 @@ pub fn holes(trees: Stand) -> List<Text> {
 
   for resident in trees.residents {
     if resident.home is none {
-      rows.push(["-", "", "waiting", "", names.resident(resident), "0", stay(resident)])
+      rows.push(["-", "", "waiting", "", names.resident(resident), "0", stay(resident, springs)])
     }
   }
 
@@ -109,7 +106,7 @@ pub fn for_turn(current: Game, seat: Seat) -> List<Text> {
   var lines: List<Text> = ["", "Raised (+nesting): {standings(current)}"]
   if current.plates.any(left => left > 0) { lines.push(plates_left(current)) }
   lines.push("")
-  lines.append(holes(current.stand))
+  lines.append(holes(current.stand, current.springs))
   lines.push("")
   lines.append(flock(current.stand, current.flock, seat))
   lines.push("")
@@ -127,7 +124,7 @@ pub fn for_autumn(current: Game, seat: Seat) -> List<Text> {
   in_board_order = trees.holes_to_plate(seat).sorted_by(id => Int(trees.holes[id].tree))
   choices = names.series(in_board_order.map(id => names.hole(trees, id)), "or")
   var lines: List<Text> = ["", plates_left(current), ""]
-  lines.append(holes(trees))
+  lines.append(holes(trees, current.springs))
   lines.append(["", "{names.player(seat)} may plate {choices}."])
   lines
 }

@@ -12,7 +12,7 @@ test "the holes are listed by tree, with what they'll become, and then the birds
   var trees = small_stand()
   _ = trees.admit(card(38), 2)
   _ = trees.admit(card(37), 2)
-  expect holes(trees) == [
+  expect holes(trees, 6) == [
     "  Hole  Made  Entrance   cm     Tenant               Raises  Until",
     "  oak1  3rd   ####++     4 > 6  Green's starling 38  4       summer 3",
     "  ash1  2nd   #######++  7 > 9  Blue's starling 40   5       summer 3",
@@ -25,7 +25,7 @@ test "the holes are listed by tree, with what they'll become, and then the birds
 test "the board shows which of two trees' holes a woodpecker will take" {
   var ash_first = Stand.new([hole(:ash, 3), hole(:elm, 6)])
   var elm_first = Stand.new([hole(:elm, 6), hole(:ash, 3)])
-  expect holes(ash_first) != holes(elm_first)
+  expect holes(ash_first, 6) != holes(elm_first, 6)
 
   // It raises as many in either, so it takes the older.
   expect ash_first.admit(card(20), 0).map(move => move.to) == [0]
@@ -38,22 +38,37 @@ test "two sets of starting holes look the same only if they are" (sites: List<Si
   rng.shuffle(edit shuffled)
   one = Stand.new(holes_at(sites))
   other = Stand.new(holes_at(shuffled))
-  expect (holes(one) == holes(other)) == (one == other)
+  expect (holes(one, 6) == holes(other, 6)) == (one == other)
 }
 
 test "no widening is promised in the last spring" {
+  springs = each(3..11)
   var trees = Stand.new([hole(:ash, 4)])
-  for _ in 1..game.usual_springs { _ = trees.pass_year() }
+  for _ in 1..springs { _ = trees.pass_year() }
   _ = trees.admit(card(40), 0)
-  expect holes(trees)[1] == "  ash1  1st   ####      4   Red's starling 40  5       the end"
+  expect holes(trees, springs)[1]
+    == "  ash1  1st   ####      4   Red's starling 40  5       the end"
+}
+
+test "a bird is there until the end only if it stays through this game's last summer" {
+  var trees = Stand.new([hole(:ash, 4)])
+  for _ in 1..6 { _ = trees.pass_year() }
+  _ = trees.admit(card(40), 0)
+  _ = trees.admit(card(5), 1)
+  (springs, starling, wren) =
+    each((7, "the end", "the end"), (8, "the end", "summer 7"), (9, "summer 8", "summer 7"))
+  expect holes(trees, springs)[1..] == [
+    "  ash1  1st   ####++    4 > 6  Red's starling 40  5       {starling}",
+    "  -           waiting          Blue's wren 5      0       {wren}",
+  ]
 }
 
 test "a plated hole's bar ends in |, and shows no growth" {
   var trees = small_stand()
   trees.fit_plate(0)
   trees.fit_plate(1)
-  expect entrance(trees, 0) == ["##|", "2"] and entrance(trees, 1) == ["#######|", "7"]
-  expect entrance(trees, 2) == ["####+", "4 > 5"]
+  expect entrance(trees, 0, 6) == ["##|", "2"] and entrance(trees, 1, 6) == ["#######|", "7"]
+  expect entrance(trees, 2, 6) == ["####+", "4 > 5"]
 }
 
 test "the spring board gives the plates under the scores, if there are any" {
@@ -68,7 +83,7 @@ test "the autumn board lists a player's holes by tree, and not by age" {
   _ = current.draft(game.Pick { strength: 24, tree: :ash })
   expect for_autumn(current, 0)
     == ["", "Plates left: Red 2, Blue 2", ""]
-      + holes(current.stand)
+      + holes(current.stand, 6)
       + ["", "Red may plate ash2 or elm1."]
   expect for_autumn(current, 1).last() == "Blue may plate oak1."
 }

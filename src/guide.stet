@@ -18,9 +18,9 @@ pub const help = """
     quit        leave the game
   """
 
-pub fn rules() -> Text {
+pub fn rules(springs: game.SpringCount) -> Text {
   """
-    Draft {game.picks_each} birds a spring, for {game.usual_springs} springs. Whoever raises the most fledglings wins.
+    Draft {game.picks_each} birds a spring, for {springs} springs. Whoever raises the most fledglings wins.
 
     {species_table().join("\n")}
 

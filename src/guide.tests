@@ -8,3 +8,8 @@ test "the rules give every number on the cards" {
     "  owl         52-60     7-12 cm   -       4 springs  4    1    2    3",
   ]
 }
+
+test "the rules begin with the length of this game" {
+  springs = each(3..11)
+  expect rules(springs).starts_with("Draft 2 birds a spring, for {springs} springs. ")
+}

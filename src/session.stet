@@ -94,7 +94,7 @@ fn ask(current: Game, seat: Seat, edit input: io.Reader) -> Pick? {
         :hint =>
           Console.print("A computer would type \"{commands.spell(computer.choose(current))}\".")
         :look => say(board.for_turn(current, seat))
-        :rules => Console.print(guide.rules())
+        :rules => Console.print(guide.rules(current.springs))
         :help => Console.print(guide.help)
         :quit => return none
       }
@@ -174,7 +174,7 @@ fn ask_fitting(current: Game, seat: Seat, edit input: io.Reader) -> Fitting? {
         :draft(_) | :preview(_) => Console.print(not_a_fitting)
         :hint => Console.print(autumn_hint(current))
         :look => say(board.for_autumn(current, seat))
-        :rules => Console.print(guide.rules())
+        :rules => Console.print(guide.rules(current.springs))
         :help => Console.print(guide.help)
         :quit => return none
       }
@@ -190,7 +190,7 @@ fn end_spring(edit current: Game) {
   before = copy current
   current.end_spring()
   say([""])
-  say(board.holes(before.stand))
+  say(board.holes(before.stand, before.springs))
   say(story.summer(before, current))
 }
 
@@ -203,9 +203,9 @@ fn end_autumn(edit current: Game) {
   say(story.spring(current, moves))
 }
 
-fn welcome(players: game.PlayerCount, humans: Size) {
+fn welcome(players: game.PlayerCount, springs: game.SpringCount, humans: Size) {
   if humans == 0 { return }
-  say(["", guide.rules(), "", guide.help, ""])
+  say(["", guide.rules(springs), "", guide.help, ""])
   for seat in 0..players {
     name = names.player(seat)
     Console.print(if seat < humans { "You play {name}." } else { "The computer plays {name}." })
@@ -240,7 +240,7 @@ pub fn play(take start: Game, humans: Size) {
   }
 
   var current = start, input = io.stdin()
-  welcome(current.scores.size, humans)
+  welcome(current.scores.size, current.springs, humans)
   say(story.spring(current, []))
   loop {
     match current.phase() {

@@ -84,7 +84,7 @@ pub fn autumn_turn(trees: Stand, seat: Seat, fitting: Fitting) -> Text {
 // Tells what would come of a turn in autumn. It has only the stand to go by, and so can't give away
 // the next flock.
 pub fn forecast(trees: Stand, seat: Seat, fitting: Fitting) -> List<Text> {
-  proved require can_tell_turn(trees, seat, fitting) and trees.spring < game.usual_springs
+  proved require can_tell_turn(trees, seat, fitting) and trees.spring < game.most_springs
   proved require every resident in trees.residents { names.has_color(resident) }
 
   var before = copy trees
@@ -137,7 +137,7 @@ fn winter_changes(before: Stand, after: Stand) -> List<Text> {
 pub fn spring(current: Game, moves: [Move]) -> List<Text> {
   proved require every move in moves { can_tell(current.stand, move) }
 
-  var lines: List<Text> = ["", "=== Spring {current.stand.spring} of {game.usual_springs} ==="]
+  var lines: List<Text> = ["", "=== Spring {current.stand.spring} of {current.springs} ==="]
   if not moves.is_empty() {
     lines.push("Last year's birds settle again.")
     lines.append(chain_lines(current.stand, moves))

@@ -133,6 +133,10 @@ test "the turn of the year tells of widening, leaving and moving" {
   ]
 }
 
+test "a spring's heading gives the length of this game" {
+  expect spring(Game.new(2, 1, 0, 4), [])[1] == "=== Spring 1 of 4 ==="
+}
+
 test "a tie is told as a shared win" {
   expect ending(Game.new(3, 1, 0))
     == ["", "Fledglings raised: Red 0, Blue 0, Green 0.", "Red, Blue and Green share the win!"]
