@@ -32,6 +32,56 @@ test "a table of the wrong size is refused" with scenarios {
   })
 }
 
+fn expect_bad_springs(arguments: Str) {
+  game_run = run_command(arguments)
+  expect game_run.exit_code == 2 and game_run.stdout == "" and game_run.stderr.contains("--springs")
+}
+
+test "a length that isn't 3 to 10 springs is refused" with scenarios {
+  with_tool(() => {
+    for value in ["2", "11", "0", "-1", "4.5", "four", "99999999999999999999", ""] {
+      expect_bad_springs("--springs {value}")
+      expect_bad_springs("--players 2 --springs {value}")
+    }
+  })
+}
+
+test "a game is refused if the deck wouldn't last, and otherwise has the summers it announced"
+    with scenarios {
+  (players, longest) = each((2, 10), (3, 7), (4, 6))
+  springs = each(3..11)
+  arguments = "--players {players} --humans {players} --plates 5 --springs {springs} --seed 1"
+  with_tool(() => {
+    if springs > longest { return expect_bad_springs(arguments) }
+    printed = run_command(arguments, input: every_pick(100)).stdout
+    expect printed.contains("Draft 2 birds a spring, for {springs} springs.")
+    expect printed.count(" of {springs} ===\n") == springs and printed.count("\nSummer ") == springs
+    expect printed.count("\nWinter ") == springs - 1 and not printed.contains("Autumn {springs}.")
+    expect printed.contains("Fledglings raised: ")
+  })
+}
+
+test "--help lists --springs" with scenarios {
+  with_tool(() => { expect run_command("--help").stdout.contains("--springs N") })
+}
+
+test "--springs 6 is the usual game" with scenarios {
+  arguments = "--players {each(2..5)} --humans 1 --seed 5"
+  with_tool(() => {
+    expect run_command("{arguments} --springs 6", input: every_pick(20))
+      == run_command(arguments, input: every_pick(20))
+  })
+}
+
+test "rules gives the length of this game, in spring and in autumn" with scenarios {
+  with_tool(() => {
+    typed = "rules\n24 ash\n46\n23 ash\n17\nrules\n"
+    printed = run_command("--players 2 --humans 2 --seed 5 --springs 9", input: typed).stdout
+    expect printed.count("Draft 2 birds a spring, for 9 springs.") == 3
+    expect printed.contains("(a hole's name, or pass)\nDraft 2 birds a spring, for 9 springs.")
+  })
+}
+
 // With this seed, Green drafts first, and Red may then draft starling 51 or woodpecker 36.
 fn play_as_red(input: [u8]) -> Text {
   game_run = run_command("--seed 5", input: input)

@@ -8,6 +8,14 @@ test "$(grep -c ' drafts ' out)" = 48
 grep -q '^  Gold plates ' out
 grep -q '^Fledglings raised: ' out
 
+# So are the longest games for two and for three.
+"$PROGRAM" --players 2 --humans 0 --plates 5 --springs 10 --seed 1 > out
+test "$(grep -c ' drafts ' out)" = 40
+grep -q '^Fledglings raised: ' out
+"$PROGRAM" --players 3 --humans 0 --plates 5 --springs 7 --seed 1 > out
+test "$(grep -c ' drafts ' out)" = 42
+grep -q '^Fledglings raised: ' out
+
 # A line of 10 MB is refused like any other, and the player keeps the turn.
 { head -c 10000000 /dev/zero | tr '\0' x; printf '\n51\nquit\n'; } | "$PROGRAM" --seed 5 > out
 grep -q "^That isn't a command" out
