@@ -22,12 +22,13 @@ pub data SeenHole {
 data SeenBird { owner: Text, last_summer: Int }
 
 pub type Grove {
+  pub readonly springs: Int,  // how long the game lasts
   pub readonly spring: Int = 1,
   holes: List<SeenHole>,  // from the oldest to the newest
   birds: Map<Int, SeenBird> = Map(),
 }
 
-pub fn Grove.new(take holes: List<SeenHole>) -> Grove { Grove { holes } }
+pub fn Grove.new(take holes: List<SeenHole>, springs: Int) -> Grove { Grove { springs, holes } }
 
 fn kind(bird: Int) -> Kind {
   Kind.all.first_where(each_kind => bird <= each_kind.top) else panic("there's no bird {bird}")
@@ -205,7 +206,7 @@ pub fn Grove.pass_winter(edit self) -> List<Text> {
 
 fn Grove.until(self, bird: Int) -> Text {
   last_summer = @birds[bird].last_summer
-  if last_summer < 6 { "summer {last_summer}" } else { "the end" }
+  if last_summer < @springs { "summer {last_summer}" } else { "the end" }
 }
 
 // A game has at most 28 holes.
@@ -225,7 +226,7 @@ fn Grove.row(self, age: Int) -> Text {
     "{hole.name} {nth(age + 1)} {"#".repeat(hole.width)}{if hole.is_plated { "|" } else { "" }}"
   if bird == 0 { return "{drawn} {hole.width} -" }
   tenant = "{@name(bird)} {hole.brood(bird)} {@until(bird)}"
-  gain = if @spring < 6 and not hole.is_plated { kind(bird).widens } else { 0 }
+  gain = if @spring < @springs and not hole.is_plated { kind(bird).widens } else { 0 }
   if gain == 0 { return "{drawn} {hole.width} {tenant}" }
   "{drawn}{"+".repeat(gain)} {hole.width} > {hole.width + gain} {tenant}"
 }

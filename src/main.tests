@@ -53,7 +53,7 @@ test "a game is refused if the deck wouldn't last, and otherwise has the summers
   arguments = "--players {players} --humans {players} --plates 5 --springs {springs} --seed 1"
   with_tool(() => {
     if springs > longest { return expect_bad_springs(arguments) }
-    printed = run_command(arguments, input: every_pick(100)).stdout
+    printed = run_command(arguments, input: every_pick(68)).stdout
     expect printed.contains("Draft 2 birds a spring, for {springs} springs.")
     expect printed.count(" of {springs} ===\n") == springs and printed.count("\nSummer ") == springs
     expect printed.count("\nWinter ") == springs - 1 and not printed.contains("Autumn {springs}.")
@@ -288,6 +288,14 @@ test "what's printed keeps the rules, at every size of table" with scenarios {
   })
 }
 
+test "what's printed keeps the rules, in the computers' shortest and longest games" with scenarios {
+  (players, springs) = each((2, 3), (3, 3), (4, 3), (2, 10), (3, 7))
+  with_tool(() => {
+    printed = run_command("--players {players} --humans 0 --springs {springs} --seed 1").stdout
+    expect referee.check_whole_game(printed, players, 2, springs) succeeds
+  })
+}
+
 // Lines that try or draft each bird, in a shuffled order and with any tree. Between those rounds,
 // they try or plate some holes, and then pass.
 fn random_picks(seed: u64, times: Int) -> Text {
@@ -319,6 +327,20 @@ test "what's printed keeps the rules, whatever people try, pick and plate" (
     arguments = "--players {players} --humans {players} --plates {plates} --seed {seed}"
     printed = run_command(arguments, input: random_picks(seed, 68)).stdout
     expect referee.check_whole_game(printed, players, plates) succeeds
+  })
+}
+
+test "what's printed keeps the rules, at any length" (
+  players: PlayerCount,
+  plates: PlateCount,
+  springs: SpringCount,
+  seed: u64,
+) with scenarios {
+  arguments = "-p {players} --humans {players} --plates {plates} --springs {springs} --seed {seed}"
+  with_tool(() => {
+    if springs * (2 * players + 2) > 60 { return expect_bad_springs(arguments) }
+    printed = run_command(arguments, input: random_picks(seed, 68)).stdout
+    expect referee.check_whole_game(printed, players, plates, springs) succeeds
   })
 }
 

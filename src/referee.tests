@@ -36,9 +36,9 @@ fn number(word: Str) -> Int {
 }
 
 // Splits the game at its blank lines, and leaves one space between words.
-fn paragraphs(printed: Str) -> List<List<Text>> {
+fn paragraphs(printed: Str, springs: Int) -> List<List<Text>> {
   lines: List<Text> = printed.lines().map(line => line.words().list().join(" "))
-  start = lines.find("=== Spring 1 of 6 ===") else lines.size
+  start = lines.find("=== Spring 1 of {springs} ===") else lines.size
   lines[start..].split_where(line => line.is_empty()).map(part => copy part)
 }
 
@@ -69,7 +69,7 @@ fn starting_holes(game: [List<Text>], players: Int) -> List<SeenHole> {
 fn Referee.begin_spring(edit self, told: [Text]) {
   insist(@turns.is_empty() and @stand.spring == @summers + 1, told, "a spring follows a winter")
   moves = @stand.settle()
-  var expected: List<Text> = ["=== Spring {@stand.spring} of 6 ==="]
+  var expected: List<Text> = ["=== Spring {@stand.spring} of {@stand.springs} ==="]
   if not moves.is_empty() { expected.append(["Last year's birds settle again."] + moves) }
   @turns = words_of(told[told.size - 1]).filter(word => @scores.has(word))
   compare(told, expected + ["Order of picks: {@turns.join(", ")}."])
@@ -123,7 +123,7 @@ fn Referee.end_spring(edit self, told: [Text]) {
   }
 
   @is_board_shown = false
-  if @summers == 6 { return compare(told, expected) }
+  if @summers == @stand.springs { return compare(told, expected) }
 
   for score in Set.of(@scores.values()).keys().sorted().reversed() {
     for player in colors[..@scores.size] {
@@ -195,7 +195,7 @@ fn Referee.plates_left(self) -> List<Text> {
 }
 
 fn Referee.check_ending(self, told: [Text]) {
-  insist(@summers == 6, told, "a game has six summers")
+  insist(@summers == @stand.springs, told, "a game has as many summers as it announced")
   totals = @scores.map((player, score) => "{player} {score}").join(", ")
   best = @scores.keys().filter(player => @scores.all((_, score) => score <= @scores[player]))
   verdict = match best {
@@ -243,10 +243,10 @@ fn Referee.read(edit self, told: [Text]) {
 }
 
 // Fails with the first thing that's wrong or missing.
-pub fn check_whole_game(printed: Str, players: Int, plates: Int) {
-  game = paragraphs(printed)
+pub fn check_whole_game(printed: Str, players: Int, plates: Int, springs: Int = 6) {
+  game = paragraphs(printed, springs)
   var referee = Referee {
-    stand: Grove.new(starting_holes(game, players)),
+    stand: Grove.new(starting_holes(game, players), springs),
     scores: Map.of(colors[..players], player => (copy player, 0)),
     plates: Map.of(colors[..players], player => (copy player, plates)),
   }
