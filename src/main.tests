@@ -224,6 +224,19 @@ test "with no plates, the computers reach the scores that they did before plates
   })
 }
 
+test "in six springs, the computers plate and score as they did before --springs" with scenarios {
+  (players, plated, scores) = each(
+    (2, "ash2 ash3 elm3 ash4", "Red 141, Blue 145"),
+    (3, "ash3 elm3 ash4 ash5 ash8 ash6", "Red 119, Blue 130, Green 132"),
+    (4, "ash5 ash4 ash7 ash6 ash14", "Red 123, Blue 134, Green 150, Gold 115"),
+  )
+  with_tool(() => {
+    printed = run_command("--players {players} --humans 0 --seed 5").stdout
+    holes = printed.lines().filter_map(line => line.trim_suffix(".").cut_text(" plates ").1)
+    expect holes.join(" ") == plated and printed.contains("Fledglings raised: {scores}.")
+  })
+}
+
 test "README.md's example runs as shown" with scenarios {
   shown = """
     Blue drafts owl 54.
@@ -359,7 +372,7 @@ test "the referee notices any line that's left out" with scenarios {
   })
 }
 
-// The owner's sample games with plates, each of which has to be printed exactly.
+// The owner's sample games, each of which has to be printed exactly.
 const transcripts = embed "../test/transcripts/"
 
 // `typed` has a comma between lines.
@@ -444,5 +457,68 @@ test "six plates are refused" with scenarios {
     expect game_run.exit_code == 2
       and game_run.stdout == ""
       and game_run.stderr.contains("--plates")
+  })
+}
+
+test "a game of three springs ends after its third summer" with scenarios {
+  with_tool(() => {
+    expect_game(
+      "three_springs.txt",
+      "--players 2 --humans 2 --seed 5 --springs 3",
+      "17,46,37,24 oak,pass,pass,44,30 oak,41,22 elm,oak4,pass,53,11,36 oak,hint,35 ash",
+    )
+  })
+}
+
+test "three players play four springs, with a hint in the last" with scenarios {
+  with_tool(() => {
+    expect_game(
+      "four_springs.txt",
+      "--players 3 --humans 3 --seed 5 --springs 4",
+      "rules,46,51,60,23 elm,43,53,pass,pass,pass,52,54,15,5,19 oak,37,ash1,pass,pass,"
+        + "28 ash,22 ash,45,38,39,40,pass,pass,ash3,14,1,32 ash,56,10,hint,27 ash",
+    )
+  })
+}
+
+test "a game of eight springs has a sixth autumn" with scenarios {
+  with_tool(() => {
+    expect_game(
+      "eight_springs.txt",
+      "--players 2 --humans 2 --seed 3 --springs 8",
+      "47,12,56,42,pass,pass,54,8,7,36 elm,pass,pass,55,60,2,34 elm,pass,pass,45,1,58,18,"
+        + "pass,pass,22 ash,28 oak,21 oak,29 oak,pass,pass,4,20 oak,24 ash,35 oak,try pass",
+    )
+  })
+}
+
+test "a game of ten springs begins like any other" with scenarios {
+  with_tool(() => {
+    expect_game(
+      "ten_springs.txt",
+      "--players 2 --humans 2 --seed 5 --plates 0 --springs 10",
+      "24 ash,46,23 ash,17,50",
+    )
+  })
+}
+
+test "four players play three springs with no plates" with scenarios {
+  with_tool(() => {
+    expect_game(
+      "four_players.txt",
+      "--players 4 --humans 4 --seed 11 --plates 0 --springs 3",
+      "60,51,37,16,23 ash,8,15,3,55,45,11,19 elm,1,21 ash,25 ash,52,56,29 elm,24 elm,38,"
+        + "20 ash,2,44,53",
+    )
+  })
+}
+
+test "a game that asks for six springs is printed as before" with scenarios {
+  with_tool(() => {
+    expect_game(
+      "skipped.txt",
+      "--players 2 --humans 2 --seed 39 --springs 6",
+      "59,53,52,28 ash,try pass,ash2",
+    )
   })
 }
