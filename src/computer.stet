@@ -104,7 +104,7 @@ fn Outlook.summer_lead(self, trees: Stand) -> Int {
 fn Outlook.lead_after(self, pick: Pick, future: Future) -> Int {
   proved require is_possible(self, future)
   proved require any bird in @flock { game.is_pick_of(pick, bird) }
-  claim result.abs() <= most_lead * @springs
+  claim result.abs() <= most_lead * game.most_springs
 
   bird = pick.bird_in(@flock) catch _ { panic("only legal picks are tried") }
   var trees = copy @stand
@@ -120,7 +120,7 @@ fn Outlook.lead_after(self, pick: Pick, future: Future) -> Int {
 fn Outlook.lead_from(self, take start: Stand, take soon: List<Arrival>, later: [Arrival]) -> Int {
   proved require 1 <= start.spring <= @springs and can_arrive(start, soon, later)
   proved require later.all_distinct(arrival => arrival.bird.strength)
-  claim result.abs() <= most_lead * @springs
+  claim result.abs() <= most_lead * game.most_springs
 
   // Guessed birds drill, widen and evict, but they belong to an empty seat and score for nobody.
   nobody = @players
@@ -165,7 +165,7 @@ pub fn choose(current: Game) -> Pick uses nothing {
 fn Outlook.lead_after_fitting(self, fitting: Fitting, future: Future) -> Int {
   proved require is_possible(self, future) and @stand.spring < @springs
   proved require if fitting is :plate(id) { id < @stand.holes.size }
-  claim result.abs() <= most_lead * @springs
+  claim result.abs() <= most_lead * game.most_springs
 
   var trees = copy @stand
   if fitting is :plate(id) { trees.fit_plate(id) }

@@ -63,6 +63,10 @@ pub type Game {
   claim @fitters.is_empty() or @season is :autumn
   claim if @season is :autumn { @stand.spring < @springs }
 
+  // The game ends in the year that it announced.
+  claim if @season is :over { @stand.spring == @springs }
+  claim every method { @springs == (old self).springs }
+
   // Nobody has two turns in an autumn, or a turn without a plate to fit.
   claim @plates.size == @scores.size and @fitters.all_distinct(seat => seat)
   claim every seat in @fitters { seat < @plates.size and @plates[seat] > 0 }
@@ -70,7 +74,6 @@ pub type Game {
   // No flock runs out, and the deck has a full one for each spring to come.
   claim @flock.size == @turns.size + 2
   claim @undealt.size >= (@springs - @stand.spring) * flock_size(@scores.size)
-  claim every method { @springs == (old self).springs }
   claim every method { stand.only_widened((old self).stand.holes, @stand.holes) }
   claim every method { stand.plates_hold((old self).stand.holes, @stand.holes) }
   claim every method except [end_spring] { @scores == (old self).scores }
@@ -82,8 +85,13 @@ pub type Game {
 
   claim every method except [end_spring, fit] { @fitters == (old self).fitters }
 
+  // Nothing that the players do uses up the seed's numbers.
+  claim every method except [end_autumn] { identical(@rng, (old self).rng) }
+
 // Whether the deck has a full flock for every spring. No card is dealt twice.
 pub fn deck_lasts(players: PlayerCount, springs: SpringCount) -> Bool {
+  claim result == (springs * flock_size(players) <= 60)
+
   springs * (picks_each * players + spare_birds) <= birds.deck_size
 }
 
@@ -312,6 +320,35 @@ pub fn Game.leaders(self) -> List<Seat> {
   seats
 }
 
+// A seed begins the same game at any length.
+pub proof fn starts_alike(
+  players: PlayerCount,
+  seed: u64,
+  plates: PlateCount,
+  other_plates: PlateCount,
+  springs: SpringCount,
+  other_springs: SpringCount,
+) {
+  require deck_lasts(players, springs) and deck_lasts(players, other_springs)
+  claim Game.new(players, seed, plates, springs).stand
+    == Game.new(players, seed, other_plates, other_springs).stand
+  claim are_dealt_alike(
+    Game.new(players, seed, plates, springs),
+    Game.new(players, seed, other_plates, other_springs),
+  )
+}
+
+// Two games that have been dealt alike get the same flock next spring too, whatever their lengths.
+pub fn next_flocks_match(take one: Game, take other: Game) -> ProofOnly<Bool> {
+  proved require one.phase() is :winter and other.phase() is :winter and have_same_deck(one, other)
+  claim result
+
+  var first = one, second = other
+  _ = first.end_autumn()
+  _ = second.end_autumn()
+  proof_only(are_dealt_alike(first, second))
+}
+
 // The rest of this file states the rules for the claims, apart from the code that follows them.
 
 spec fn raised_by(trees: Stand, seat: Int) -> Int {
@@ -329,6 +366,16 @@ pub spec fn is_pick_of(pick: Pick, bird: Bird) -> Bool {
 }
 
 spec fn flock_size(players: Int) -> Int { 2 * players + 2 }
+
+spec fn have_same_deck(one: Game, other: Game) -> Bool {
+  one.scores.size == other.scores.size
+    and one.undealt == other.undealt
+    and identical(one.rng, other.rng)
+}
+
+spec fn are_dealt_alike(one: Game, other: Game) -> Bool {
+  one.flock == other.flock and have_same_deck(one, other)
+}
 
 // Each player picks once from the lowest score to the highest, and once on the way back.
 spec fn is_fair_order(scores: [Size], turns: [Seat]) -> Bool {

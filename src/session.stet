@@ -214,6 +214,11 @@ fn welcome(players: game.PlayerCount, springs: game.SpringCount, humans: Size) {
 
 // People have the first `humans` seats, and computers the rest.
 pub fn play(take start: Game, humans: Size) {
+  proved require start.stand.spring == 1 and start.season is :spring
+
+  // A game that's played out has scored just as many summers as it has springs.
+  claim before story.ending(_) { Game.end_spring.calls.size == (old start).springs }
+
   // A computer's seat gets no pick but the one that's proved to see no hidden card.
   claim before draft(position, seat, pick, _) {
     if seat >= humans { pick == computer.choose(position) }
@@ -243,6 +248,9 @@ pub fn play(take start: Game, humans: Size) {
   welcome(current.scores.size, current.springs, humans)
   say(story.spring(current, []))
   loop {
+    invariant Game.end_spring.calls.size
+      == current.stand.spring - if current.season is :spring { 1 } else { 0 }
+
     match current.phase() {
       :draft(seat) => {
         pick = if seat >= humans {
