@@ -2,7 +2,7 @@
 
 A bird-drafting game for the terminal, where nest holes only get wider, and one new arrival can set off a chain of evictions.
 
-For six springs, two to four players draft wrens, woodpeckers, starlings and owls into a shared stand of trees. Woodpeckers drill holes, woodpeckers and starlings widen them, and each species needs an entrance within its own range. A stronger bird puts out a weaker one, which goes to its next choice:
+For six springs, or as many as you choose, two to four players draft wrens, woodpeckers, starlings and owls into a shared stand of trees. Woodpeckers drill holes, woodpeckers and starlings widen them, and each species needs an entrance within its own range. A stronger bird puts out a weaker one, which goes to its next choice:
 
     Blue drafts owl 54.
       1. Blue's owl 54 takes elm1 from Red's starling 46.
@@ -17,7 +17,11 @@ Build it with `stet build`, and then run one of these:
 
     tmp/main                                  # you against two computers
     tmp/main --players 4 --humans 2           # two people at one keyboard, and two computers
+    tmp/main --springs 3                      # a short game, for teaching someone
+    tmp/main --players 2 --springs 10         # the longest game
     tmp/main --humans 0 --seed 5 --plates 0   # watch the computers play the game above
+
+`--springs` takes 3 to 10. No card is dealt twice, and the deck lasts 10 springs for two players, 7 for three and 6 for four, so a longer game than that is refused.
 
 The game prints its rules when you sit down. On your turn, type a bird's number, such as `51`. A woodpecker also needs a tree to drill, as in `36 oak`. `try 51` shows the chain that a pick would set off, and there are also `hint`, `look`, `rules`, `help` and `quit`.
 
@@ -38,6 +42,11 @@ Each player has 2 metal plates for the whole game, or from 0 to 5 by `--plates`.
 - Each spring, players pick from the lowest score to the highest, and then back again.
 - Scores start at 0, nothing but a summer changes them, and each summer adds just the broods of that player's nesting birds. The winners are exactly those with the highest score.
 
+**The length of a game**
+- A game keeps the length that it began with. If it's played out, it scores exactly that many summers, and has no autumn after the last.
+- No game begins unless the deck has a full flock for each of its springs.
+- With as many players, a seed deals the same starting holes and first flock at any length. Two games that have been dealt alike so far get the same flock next spring, whatever their lengths, picks and plates.
+
 **The plates**
 - A plated hole never changes width or loses its plate.
 - Everyone starts with the game's number of plates, and no hole has one. Only a turn in autumn fits or spends one.
@@ -46,8 +55,8 @@ Each player has 2 metal plates for the whole game, or from 0 to 5 by `--plates`.
 
 **The players and the program**
 - A person's turn goes to just the pick that was read from their line, and a legal one is always taken. No computer picks for them, no other line uses up the turn, and only `quit` or the end of the input gives up the game.
-- A computer always makes a legal pick, and never sees a hidden card. Two games with the same stand, flock, scores and turns, and the same cards left to deal, get the same pick, whichever flocks are to come. The cards left are just those that haven't been in a flock.
-- Both of those hold in autumn too. A person's turn goes to the first legal plate or pass that's read from their lines, and a slip, a `try` or a hint never uses it up. A computer's plate is legal, and depends only on the stand, the flock, the scores, the turns, the players' plates and which cards are left.
+- A computer always makes a legal pick, and never sees a hidden card. Two games with the same length, stand, flock, scores and turns, and the same cards left to deal, get the same pick, whichever flocks are to come. The cards left are just those that haven't been in a flock.
+- Both of those hold in autumn too. A person's turn goes to the first legal plate or pass that's read from their lines, and a slip, a `try` or a hint never uses it up. A computer's plate is legal, and depends only on the game's length, the stand, the flock, the scores, the turns, the players' plates and which cards are left.
 - No option and no input makes the program panic in the middle of a game, or anywhere else. That doesn't cover running out of memory, or output that can't be written.
 
 **Where the proofs stop**
@@ -56,13 +65,13 @@ Each player has 2 metal plates for the whole game, or from 0 to 5 by `--plates`.
 - They rely on what Stet's own libraries claim, some of which isn't proved.
 
 ## What's only tested
-- A referee follows whole games from their printed lines alone, with its own copy of the numbers and none of the game's code. It works out what each chain, preview, board of holes, row of the flock, summer, autumn, tried plate, winter and verdict should say, and checks that a person is shown the holes and the whole flock before picking, and the holes before plating. Another test leaves out each line of a game in turn, and the referee has to notice.
-- The owner's sample games with plates are printed exactly as in test/transcripts/, and the example above runs as shown.
+- A referee follows whole games of any length from their printed lines alone, with its own copy of the numbers and none of the game's code. It works out what each chain, preview, board of holes, row of the flock, summer, autumn, tried plate, winter and verdict should say, and checks that a person is shown the holes and the whole flock before picking, and the holes before plating. Another test leaves out each line of a game in turn, and the referee has to notice.
+- The owner's sample games are printed exactly as in test/transcripts/, and the example above runs as shown.
 - The story of a pick says what became of the newcomer, and of every bird that it moved.
 - Settling is compared with a slow model that acts out each eviction.
-- The starting holes, that the board hides nothing about them, that ties in the order of picks can go either way, that a seed repeats a game, and that it deals the same flocks whatever is plated.
+- The starting holes, that the board hides nothing about them, that ties in the order of picks can go either way, and that a seed repeats a game.
 - Reading commands, and the replies to a mistyped line, a hint or a `try`. Typing what a refusal advises does what was first asked.
-- The exit codes, including 1 for input that can't be read.
-- The computer's judgment: in set positions, some of them from every seat, and by beating a player who only thinks of this summer in at least 28 games of 40. With plates, it beats a copy of itself that always passes in at least 60 games of 100. With none, three games end in the scores that they did before there were plates.
+- The exit codes, including 1 for input that can't be read, and that just the lengths that the deck can't deal, or that aren't 3 to 10, are refused.
+- The computer's judgment: in set positions, some of them from every seat or at every length, and by beating a player who only thinks of this summer in at least 28 games of 40. With plates, it beats a copy of itself that always passes in at least 60 games of 100. With none, three games end in the scores that they did before there were plates. With two each, three games of six springs have the plates and scores that they did before `--springs`.
 
 None of the game's rules is left to a check at run time.
