@@ -33,7 +33,7 @@ Each player has 2 metal plates for the whole game, or from 0 to 5 by `--plates`.
 - No hole has two tenants, and every tenant's entrance is within its range.
 - No pick and no winter shrinks or removes a hole. A woodpecker adds one 3 cm hole in the chosen tree, and no pick changes the holes in any other way.
 - A winter widens each hole that has no plate by just its tenant's amount, and just the birds whose time is up leave.
-- Every chain of evictions ends. The moves that the game returns for a pick or a new spring have every change of home and nothing else, from the strongest bird down. Only a weaker bird is evicted, and its own move comes later in the list.
+- Every chain of evictions ends. The list of moves after a pick or a winter has every change of home and nothing else, from the strongest bird down. Only a weaker bird is evicted, and its own move comes later in the list.
 
 **The draft and the score**
 - A legal pick is never refused, and a refused one changes nothing. The picked bird, and it alone, leaves the flock and joins the stand as that player's.
@@ -45,7 +45,7 @@ Each player has 2 metal plates for the whole game, or from 0 to 5 by `--plates`.
 **The length of a game**
 - A game keeps the length that it began with. If it's played out, it scores exactly that many summers, and has no autumn after the last.
 - No game begins unless the deck has a full flock for each of its springs.
-- With as many players, a seed deals the same starting holes and first flock at any length. Two games that have been dealt alike so far get the same flock next spring, whatever their lengths, picks and plates.
+- Two games with the same seed and number of players have the same starting holes, and the same flock in each spring that they share, whatever their lengths, picks and plates.
 
 **The plates**
 - A plated hole never changes width or loses its plate.
@@ -54,14 +54,16 @@ Each player has 2 metal plates for the whole game, or from 0 to 5 by `--plates`.
 - A turn plates one such hole of that player's and costs them one plate, or else it's a pass, which leaves the stand and the plates as they were. Nobody's plates go below 0.
 
 **The players and the program**
-- A person's turn goes to just the pick that was read from their line, and a legal one is always taken. No computer picks for them, no other line uses up the turn, and only `quit` or the end of the input gives up the game.
-- A computer always makes a legal pick, and never sees a hidden card. Two games with the same length, stand, flock, scores and turns, and the same cards left to deal, get the same pick, whichever flocks are to come. The cards left are just those that haven't been in a flock.
-- Both of those hold in autumn too. A person's turn goes to the first legal plate or pass that's read from their lines, and a slip, a `try` or a hint never uses it up. A computer's plate is legal, and depends only on the game's length, the stand, the flock, the scores, the turns, the players' plates and which cards are left.
+- A person's turn goes only to a pick, plate or pass that was read from their own line. No computer chooses for them.
+- Each prompt accepts the first legal answer. A slip, a `try` or a hint just asks again. A prompt gives up only at `quit`, at the end of the input, or on input that can't be read.
+- A computer's picks and plates are always legal.
+- A computer never sees a hidden card. It chooses by what a person could know: the game's length, the stand, the flock, the scores, whose turns are to come, the players' plates, and which cards haven't been in a flock yet.
 - No option and no input makes the program panic in the middle of a game, or anywhere else. That doesn't cover running out of memory, or output that can't be written.
 
 **Where the proofs stop**
 - They take as given the numbers in src/birds.stet, and how many fledglings a bird raises in a hole, which is also what it prefers. Those are only tested.
-- They're about the game's state and its lists of moves. That what's printed matches those, and that a typed line is read as the pick or the hole that was meant, are only tested. So is that the options reach the game.
+- They're about the game's state and its lists of moves. It's only tested that what's printed matches those, that a typed line is read as the pick or the hole that was meant, and that the options reach the game.
+- It's also only tested that an answer is played once a prompt has accepted it, and that the game goes on to its end unless a prompt gives up.
 - They rely on what Stet's own libraries claim, some of which isn't proved.
 
 ## What's only tested
