@@ -55,7 +55,7 @@ Each player has 2 metal plates for the whole game, or from 0 to 5 by `--plates`.
 
 **The players and the program**
 - A person's turn goes only to a pick, plate or pass that was read from their own line. No computer chooses for them.
-- Each prompt accepts the first legal answer. A slip, a `try` or a hint just asks again. A prompt gives up only at `quit`, at the end of the input, or on input that can't be read.
+- Each prompt accepts the first legal answer, and no slip, `try` or hint uses up the turn. Unless there's an error, a prompt gives up only at `quit` or the end of the input.
 - A computer's picks and plates are always legal.
 - A computer never sees a hidden card. It chooses by what a person could know: the game's length, the stand, the flock, the scores, whose turns are to come, the players' plates, and which cards haven't been in a flock yet.
 - No option and no input makes the program panic in the middle of a game, or anywhere else. That doesn't cover running out of memory, or output that can't be written.
@@ -63,7 +63,7 @@ Each player has 2 metal plates for the whole game, or from 0 to 5 by `--plates`.
 **Where the proofs stop**
 - They take as given the numbers in src/birds.stet, and how many fledglings a bird raises in a hole, which is also what it prefers. Those are only tested.
 - They're about the game's state and its lists of moves. It's only tested that what's printed matches those, that a typed line is read as the pick or the hole that was meant, and that the options reach the game.
-- It's also only tested that an answer is played once a prompt has accepted it, and that the game goes on to its end unless a prompt gives up.
+- It's also only tested that an answer is played once a prompt has accepted it, that a prompt's only error is input that can't be read, and that the game goes on to its end unless a prompt gives up.
 - They rely on what Stet's own libraries claim, some of which isn't proved.
 
 ## What's only tested
