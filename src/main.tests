@@ -522,3 +522,38 @@ test "a game that asks for six springs is printed as before" with scenarios {
     )
   })
 }
+
+test "a hint for the last pick shares the win, where the best lead would lose" with scenarios {
+  with_tool(() => {
+    expect_game(
+      "hint_shares.txt",
+      "--springs 3 --seed 985",
+      "56,35 oak,oak4,50,33 ash,ash6,20 ash,hint,39",
+    )
+  })
+}
+
+test "a hint for the last pick names the tree that wins" with scenarios {
+  with_tool(() => {
+    expect_game(
+      "hint_drills.txt",
+      "--players 3 --humans 3 --seed 86 --plates 0 --springs 3",
+      "5,40,27 ash,58,36 elm,20 oak,1,15,37,11,7,43,56,38,59,8,25 ash,hint,26 ash",
+    )
+  })
+}
+
+test "a computer's last pick wins alone if it can, or else shares the win" with scenarios {
+  (transcript, arguments) = each(
+    ("computer_shares.txt", "--humans 0 --seed 7186"),
+    ("computer_wins.txt", "--players 4 --humans 0 --springs 3 --seed 3805"),
+    ("computer_drills.txt", "--humans 0 --springs 3 --seed 4552"),
+  )
+  with_tool(() => { expect_game(transcript, arguments, "") })
+}
+
+test "if no last pick wins, a computer still plays for the best lead" with scenarios {
+  with_tool(() => {
+    expect_game("no_win.txt", "--humans 0 --springs 3 --seed 10", "")
+  })
+}
