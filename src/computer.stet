@@ -230,6 +230,25 @@ pub proof fn plates_by_no_hidden_card(one: Game, other: Game) {
   same_members_sorted(one.undealt, other.undealt, (a, b) => a.strength < b.strength)
 }
 
+// Plays the game's last pick both as the computer would and in any other way, and scores both. If
+// the other pick wins, so does the computer's, and alone if the other wins alone.
+pub fn throws_away_no_win(current: Game, seat: Seat, other_pick: Pick) -> ProofOnly<Bool> {
+  proved require current.stand.spring == current.springs and current.turns == [seat]
+  proved require any bird in current.flock { game.is_pick_of(other_pick, bird) }
+  claim succeeds and result
+
+  pick = choose(current)
+  var chosen = copy current, other = copy current
+  _ = chosen.draft(pick)
+  _ = other.draft(other_pick)
+  chosen.end_spring()
+  other.end_spring()
+  proof_only(
+    (if is_a_winner(other.scores, seat) { is_a_winner(chosen.scores, seat) })
+      and (if is_only_winner(other.scores, seat) { is_only_winner(chosen.scores, seat) })
+  )
+}
+
 // The rest of this file is for the claims.
 
 // One player's fledglings count once against each rival, and there are at most three.
@@ -253,4 +272,12 @@ spec fn can_arrive(trees: Stand, soon: [Arrival], later: [Arrival]) -> Bool {
       stand.is_new_to(trees, arrival.bird)
         and every other in soon { other.bird.strength != arrival.bird.strength }
     }
+}
+
+spec fn is_a_winner(scores: [Size], seat: Int) -> Bool {
+  0 <= seat < scores.size and every score in scores { score <= scores[seat] }
+}
+
+spec fn is_only_winner(scores: [Size], seat: Int) -> Bool {
+  0 <= seat < scores.size and every rival, score in scores { rival == seat or score < scores[seat] }
 }
