@@ -17,7 +17,8 @@
 11. In autumn too, a slip, a `try` or a hint never costs me my turn or a plate, and no computer sees a hidden card.
 12. A game that's played out scores exactly as many summers as it announced, and has no autumn after the last.
 13. A seed deals the same starting holes at any length, and the same flock in each spring that two games share.
-14. Without `--springs`, or with `--springs 6`, every game prints just what it did before there was that option, the computers' picks and plates included.
+14. Without `--springs`, or with `--springs 6`, every game prints just what it did before there was that option, the computers' picks and plates included. Only a last pick by rule 15, and what comes of it, may differ.
+15. On a game's last pick, a computer or `hint` wins alone if any legal pick would, and otherwise shares the win if any would. Every other pick and plate of theirs aims only at a lead over the average rival.
 
 ## Other rules
 The numbers for each species and tree are in src/birds.stet, and `rules` prints them.
@@ -35,6 +36,7 @@ The numbers for each species and tree are in src/birds.stet, and `rules` prints 
 - A player's birds evict each other like anyone else's.
 - A bird's time runs while it waits. One that widens its hole beyond its own range has to move.
 - A bird moves to a better hole as soon as it can get one, even if nobody has put it out.
+- On the last pick, a shared win is as good with any number of others, and second place is no better than last. Of the picks that finish best, a computer or `hint` takes the one with the best lead over the average rival. A tie goes to the strongest bird, and then to the first of oak, ash, elm and fir.
 - People take the first seats, in the order Red, Blue, Green, Gold.
 - The same seed, options, picks and plates give the same game. A seed deals the same starting holes and flocks, whatever is picked or plated. The seed is on the first line.
 - Commands ignore case, a blank line is `look`, and a pick may be written `draft 55` or `owl 55`.

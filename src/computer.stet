@@ -1,5 +1,6 @@
 // The computer player. It tries each pick or plate, and runs the stand forward to the end of the
 // game, so a bird is worth whatever the holes will have become in each spring that it's there.
+// It aims at a lead over the average rival, but on the game's last pick a win comes first.
 import random
 import ./birds { Bird, Tree }
 import ./game { Fitting, Game, Pick, PlateCount }
@@ -20,11 +21,13 @@ type Outlook {
   flock: List<Bird>,
   undealt: List<Bird>,
   seat: Seat,
-  players: game.PlayerCount,
+  scores: List<Size>,
   later_picks: Size,  // how many birds will be drafted after this one, this spring
 }
   claim game.are_all_different(@stand, @flock, @undealt)
-  claim not @flock.is_empty() and 1 <= @stand.spring <= @springs and @seat < @players
+  claim not @flock.is_empty() and 1 <= @stand.spring <= @springs
+  claim 2 <= @scores.size <= 4 and @seat < @scores.size
+  claim every score in @scores { score <= stand.most_fledglings * game.most_springs }
 
 fn Outlook.of(current: Game) -> Outlook {
   require not current.turns.is_empty()
@@ -35,7 +38,7 @@ fn Outlook.of(current: Game) -> Outlook {
     flock: current.flock,
     undealt: current.undealt,
     seat: current.turns[0],
-    players: current.scores.size,
+    scores: current.scores,
     later_picks: current.turns.size - 1,
   }
 }
@@ -49,10 +52,12 @@ fn Outlook.in_autumn(current: Game) -> Outlook {
     flock: current.flock,
     undealt: current.undealt,
     seat: current.fitters[0],
-    players: current.scores.size,
+    scores: current.scores,
     later_picks: 0,
   }
 }
+
+fn Outlook.players(self) -> game.PlayerCount { @scores.size }
 
 data Arrival { bird: Bird, drill_in: Tree? }
 
@@ -93,11 +98,23 @@ fn Outlook.summer_lead(self, trees: Stand) -> Int {
   claim result.abs() <= most_lead
 
   var lead = 0
-  for seat in 0..@players {
-    lead += trees.fledglings(seat) * if seat == @seat { @players - 1 } else { -1 }
+  for seat in 0..@players() {
+    invariant -stand.most_fledglings * (seat - if seat > @seat { 1 } else { 0 }) <= lead
+    invariant lead <= if seat > @seat { most_lead } else { 0 }
+
+    lead += trees.fledglings(seat) * if seat == @seat { @players() - 1 } else { -1 }
   }
 
   lead
+}
+
+fn Outlook.stand_after(self, pick: Pick) -> Stand {
+  proved require any bird in @flock { game.is_pick_of(pick, bird) }
+
+  bird = pick.bird_in(@flock) catch _ { panic("only legal picks are tried") }
+  var trees = copy @stand
+  _ = trees.admit(bird, @seat, pick.tree)
+  trees
 }
 
 // Returns how far the pick puts this player ahead of the others, in all the springs that are left.
@@ -106,13 +123,9 @@ fn Outlook.lead_after(self, pick: Pick, future: Future) -> Int {
   proved require any bird in @flock { game.is_pick_of(pick, bird) }
   claim result.abs() <= most_lead * game.most_springs
 
-  bird = pick.bird_in(@flock) catch _ { panic("only legal picks are tried") }
-  var trees = copy @stand
-  var arrivals = future.this_spring.filter(arrival => arrival.bird != bird)
+  var arrivals = future.this_spring.filter(arrival => arrival.bird.strength != pick.strength)
   arrivals.truncate(@later_picks)
-
-  _ = trees.admit(bird, @seat, pick.tree)
-  @lead_from(trees, arrivals, future.later)
+  @lead_from(@stand_after(pick), arrivals, future.later)
 }
 
 // Returns how far this player gets ahead, from the spring that `start` is in to the last. `soon`
@@ -123,7 +136,7 @@ fn Outlook.lead_from(self, take start: Stand, take soon: List<Arrival>, later: [
   claim result.abs() <= most_lead * game.most_springs
 
   // Guessed birds drill, widen and evict, but they belong to an empty seat and score for nobody.
-  nobody = @players
+  nobody = @players()
   var trees = start, arrivals = soon, lead = 0, dealt = 0
   loop {
     invariant trees.spring <= @springs and lead.abs() <= most_lead * (trees.spring - 1)
@@ -138,18 +151,62 @@ fn Outlook.lead_from(self, take start: Stand, take soon: List<Arrival>, later: [
     lead += @summer_lead(trees)
     if trees.spring >= @springs { return lead }
     _ = trees.pass_year()
-    arrivals = copy later[dealt..].first_items(game.picks_each * @players)
+    arrivals = copy later[dealt..].first_items(game.picks_each * @players())
     dealt += arrivals.size
   }
+}
+
+// How a game ends for one player, from the worst to the best.
+type Finish = loss | shared_win | sole_win
+
+fn finish_of(scores: [Size], seat: Seat) -> Finish {
+  proved require seat < scores.size
+  claim (result is not :loss) == is_a_winner(scores, seat)
+  claim (result is :sole_win) == is_only_winner(scores, seat)
+
+  var finish = Finish.sole_win
+  for rival, score in scores {
+    if score > scores[seat] { return :loss }
+    if score == scores[seat] and rival != seat { finish = :shared_win }
+  }
+
+  finish
+}
+
+fn Outlook.is_last_pick(self) -> Bool { @stand.spring == @springs and @later_picks == 0 }
+
+// Returns the final scores, if this pick is the game's last.
+fn Outlook.scores_after(self, pick: Pick) -> List<Size> {
+  proved require any bird in @flock { game.is_pick_of(pick, bird) }
+  claim result.size == @scores.size and every seat, score in result {
+    score == @scores[seat] + stand.raised_by(@stand_after(pick), seat)
+  }
+
+  trees = @stand_after(pick)
+  List.filled_by(@scores.size, seat => @scores[seat] + trees.fledglings(seat))
+}
+
+fn Outlook.finish_after(self, pick: Pick) -> Finish {
+  proved require any bird in @flock { game.is_pick_of(pick, bird) }
+
+  finish_of(@scores_after(pick), @seat)
 }
 
 fn Outlook.best_pick(self) -> Pick {
   claim terminates
   claim any bird in @flock { game.is_pick_of(result, bird) }
+  claim if @is_last_pick() {
+    every pick in game.legal_picks(@flock) {
+      Int(@finish_after(pick)) <= Int(@finish_after(result))
+    }
+  }
 
   futures = @futures()
-  game.legal_picks(@flock).max_by(pick => futures.sum(future => @lead_after(pick, future)))
-    else panic("a flock always has birds to spare")
+  game.legal_picks(@flock).max_by(pick => {
+    // Before the last pick, the finish depends on what the others will do.
+    finish = if @is_last_pick() { Int(@finish_after(pick)) } else { 0 }
+    (finish, futures.sum(future => @lead_after(pick, future)))
+  }) else panic("a flock always has birds to spare")
 }
 
 // Returns the pick for the player whose turn it is.
@@ -170,7 +227,7 @@ fn Outlook.lead_after_fitting(self, fitting: Fitting, future: Future) -> Int {
   var trees = copy @stand
   if fitting is :plate(id) { trees.fit_plate(id) }
   _ = trees.pass_year()
-  soon = future.later.first_items(game.picks_each * @players)
+  soon = future.later.first_items(game.picks_each * @players())
   @lead_from(trees, copy soon, future.later[soon.size..])
 }
 
@@ -181,7 +238,7 @@ fn Outlook.best_fitting(self, plates: PlateCount) -> Fitting {
 
   // A player with a plate for every autumn that's left has no reason to save one.
   autumns_left = @springs - @stand.spring
-  least_gain = if plates < autumns_left { small_gain * (@players - 1) * future_count } else { 0 }
+  least_gain = if plates < autumns_left { small_gain * (@players() - 1) * future_count } else { 0 }
 
   futures = @futures()
   var best = Fitting.pass
@@ -243,6 +300,16 @@ pub fn throws_away_no_win(current: Game, seat: Seat, other_pick: Pick) -> ProofO
   _ = other.draft(other_pick)
   chosen.end_spring()
   other.end_spring()
+
+  // The computer foresaw both results, and looked at the other pick too.
+  outlook = Outlook.of(current)
+  foreseen = (outlook.scores_after(pick), outlook.scores_after(other_pick))
+  prove chosen.stand == outlook.stand_after(pick)
+  prove other.stand == outlook.stand_after(other_pick)
+  prove chosen.scores == foreseen.0
+  prove other.scores == foreseen.1
+  prove game.legal_picks(current.flock).has(other_pick)
+  prove Int(outlook.finish_after(other_pick)) <= Int(outlook.finish_after(pick))
   proof_only(
     (if is_a_winner(other.scores, seat) { is_a_winner(chosen.scores, seat) })
       and (if is_only_winner(other.scores, seat) { is_only_winner(chosen.scores, seat) })

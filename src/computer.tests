@@ -9,9 +9,14 @@ fn last_turn(take trees: Stand, flock: [Int], springs: game.SpringCount = 6) -> 
     flock: flock.map(card),
     undealt: [],
     seat: 0,
-    players: 2,
+    scores: [0, 0],
     later_picks: 0,
   }
+}
+
+// The same turn at another table, for a player so far ahead that the win isn't at stake.
+fn Outlook.in_seat(self, seat: Seat, players: game.PlayerCount) -> Outlook {
+  Outlook { ..self, seat, scores: List.filled_by(players, at => if at == seat { 99 } else { 0 }) }
 }
 
 fn last_pick(take trees: Stand, flock: [Int]) -> Pick { last_turn(trees, flock).best_pick() }
@@ -66,7 +71,7 @@ test "in any seat, it would rather evict any rival's bird than its own" {
     var trees = stand_in(6, [hole(:fir, 2), hole(:ash, 7)])
     _ = trees.admit(card(1), wren_owner)
     _ = trees.admit(card(37), starling_owner)
-    pick = Outlook { ..last_turn(trees, [40, 5]), seat, players }.best_pick()
+    pick = last_turn(trees, [40, 5]).in_seat(seat, players).best_pick()
     expect pick.strength == if wren_owner == seat { 40 } else { 5 }
   }
 }
@@ -81,7 +86,7 @@ test "it harms any rival that it can, when that costs it nothing" {
   for (tenant, evictor) in [(1, 5), (37, 40)] {
     var trees = stand_in(6, [hole(:oak, 2), hole(:ash, 7)])
     _ = trees.admit(card(tenant), rival)
-    pick = Outlook { ..last_turn(trees, [40, 5]), seat, players }.best_pick()
+    pick = last_turn(trees, [40, 5]).in_seat(seat, players).best_pick()
     expect pick.strength == evictor
   }
 }
@@ -112,7 +117,7 @@ test "in any seat, it plates the hole that a rival's starling is waiting for" {
   _ = trees.admit(card(5), seat)
   _ = trees.admit(card(20), seat, :ash)
   _ = trees.admit(card(40), (seat + 1) % players)
-  expect Outlook { ..last_turn(trees, [1]), seat, players }.best_fitting(1) == :plate(1)
+  expect last_turn(trees, [1]).in_seat(seat, players).best_fitting(1) == :plate(1)
 }
 
 test "it plates for a gain that only comes two years on" {
@@ -181,7 +186,7 @@ test "it knows just what a person who counts the cards would" {
         flock: current.flock,
         undealt: birds.deck().filter(bird => not seen.has(bird)),
         seat,
-        players,
+        scores: current.scores,
         later_picks: current.turns.size - 1,
       }
 
@@ -197,7 +202,7 @@ test "it knows just what a person who counts the cards would" {
         flock: current.flock,
         undealt: birds.deck().filter(bird => not seen.has(bird)),
         seat,
-        players,
+        scores: current.scores,
         later_picks: 0,
       }
 
@@ -206,6 +211,55 @@ test "it knows just what a person who counts the cards would" {
     }
 
     if current.phase() is :winter { _ = current.end_autumn() }
+  }
+}
+
+// Returns how many players would share the win after this pick, or 0 if this one isn't among them.
+fn winner_count(outlook: Outlook, pick: Pick) -> Int {
+  var trees = copy outlook.stand
+  _ = trees.admit(card(pick.strength), outlook.seat, pick.tree)
+  totals = List.filled_by(outlook.scores.size, at => outlook.scores[at] + trees.fledglings(at))
+  own = totals[outlook.seat]
+  if totals.max() == own { totals.count(total => total == own) } else { 0 }
+}
+
+// The owner's rule, as a plain model.
+fn expected_pick(outlook: Outlook, is_last: Bool) -> Pick? {
+  var picks = game.legal_picks(outlook.flock)
+  if is_last and picks.any(pick => winner_count(outlook, pick) == 1) {
+    picks.retain(pick => winner_count(outlook, pick) == 1)
+  } else if is_last and picks.any(pick => winner_count(outlook, pick) > 1) {
+    picks.retain(pick => winner_count(outlook, pick) > 1)
+  }
+
+  futures = outlook.futures()
+  picks.max_by(pick => futures.sum(future => outlook.lead_after(pick, future)))
+}
+
+test "in a close game, it goes by the lead, except that on the last pick a win comes first" (
+  players: game.PlayerCount,
+  seed: u64,
+) {
+  var current = Game.new(players, seed, 0, 3), rng = random.stream(seed, 1)
+  for picks_left in reverse 0..6 * players {
+    if current.phase() is :summer {
+      current.end_spring()
+      _ = current.end_autumn()
+    }
+
+    // Each rival would end this summer a little ahead, so the pick often decides who wins it.
+    var outlook = Outlook.of(current)
+    for _ in 0..if picks_left == 0 { 30 } else { 1 } {
+      outlook.scores = List.filled_by(players, at => {
+        ahead = if at == outlook.seat { 0 } else { rng.below(9) }
+        stand.most_fledglings + ahead - current.stand.fledglings(at)
+      })
+
+      expect outlook.best_pick() == expected_pick(outlook, picks_left == 0)
+    }
+
+    picks = game.legal_picks(current.flock)
+    _ = current.draft(picks[rng.below(picks.size)])
   }
 }
 

@@ -211,6 +211,11 @@ pub fn legal_picks(flock: [Bird]) -> List<Pick> {
     any bird in flock { is_pick_of(pick, bird) }
   }
 
+  // None is left out, and each tree that a woodpecker could drill is a pick of its own.
+  claim every pick: Pick {
+    if any bird in flock { is_pick_of(pick, bird) } { result.has(pick) }
+  }
+
   claim result.size >= flock.size
 
   var picks = List<Pick>()
@@ -255,7 +260,7 @@ pub fn Game.end_spring(edit self) {
   claim @season == if @stand.spring >= @springs { Season.over } else { Season.autumn }
   claim @scores.size == old @scores.size
   claim every seat in 0..@scores.size {
-    @scores[seat] == (old @scores)[seat] + raised_by(old @stand, seat)
+    @scores[seat] == (old @scores)[seat] + stand.raised_by(old @stand, seat)
   }
 
   claim @stand == old @stand and @undealt == old @undealt
@@ -350,16 +355,6 @@ pub fn next_flocks_match(take one: Game, take other: Game) -> ProofOnly<Bool> {
 }
 
 // The rest of this file states the rules for the claims, apart from the code that follows them.
-
-spec fn raised_by(trees: Stand, seat: Int) -> Int {
-  trees.residents.sum(resident => {
-    if resident.owner == seat and resident.home is some(id) and id < trees.holes.size {
-      trees.holes[id].brood(resident.bird)
-    } else {
-      0
-    }
-  })
-}
 
 pub spec fn is_pick_of(pick: Pick, bird: Bird) -> Bool {
   pick.strength == bird.strength and (bird.species is :woodpecker) == (pick.tree is not none)

@@ -45,7 +45,7 @@ pub fn Stand.brood(self, resident: Resident) -> Size {
 }
 
 pub fn Stand.fledglings(self, owner: Seat) -> Size {
-  claim result <= most_fledglings
+  claim result == raised_by(self, owner) and result <= most_fledglings
 
   // No two birds are equally strong, so there are no more birds than strengths.
   proof pigeonhole_in_range(@residents, resident => resident.bird.strength, 1, birds.deck_size + 1)
@@ -114,6 +114,16 @@ pub fn Stand.pass_year(edit self) -> List<Move> {
 }
 
 // The rest of this file states the rules for the claims, apart from the code that follows them.
+
+pub spec fn raised_by(trees: Stand, seat: Int) -> Int {
+  trees.residents.sum(resident => {
+    if resident.owner == seat and resident.home is some(id) and id < trees.holes.size {
+      trees.holes[id].brood(resident.bird)
+    } else {
+      0
+    }
+  })
+}
 
 pub spec fn is_new_to(trees: Stand, bird: Bird) -> Bool {
   every resident in trees.residents { resident.bird.strength != bird.strength }
