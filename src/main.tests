@@ -557,3 +557,28 @@ test "if no last pick wins, a computer still plays for the best lead" with scena
     expect_game("no_win.txt", "--humans 0 --springs 3 --seed 10", "")
   })
 }
+
+test "two people play ten springs, and type each answer once" with scenarios {
+  with_tool(() => {
+    expect_game(
+      "longest_for_two.txt",
+      "--players 2 --humans 2 --seed 5 --plates 5 --springs 10",
+      "46,24 oak,17,37,pass,pass,44,50,41,31 ash,pass,pass,11,36 oak,53,10,pass,pass,25 ash,"
+        + "39,40,47,pass,pass,32 oak,38,16,27 oak,pass,pass,58,21 ash,8,59,pass,pass,5,29 elm,1,"
+        + "6,ash3,oak1,14,28 oak,26 elm,9,pass,pass,12,55,3,52,elm4,oak2,18,15,45,20 oak",
+    )
+  })
+}
+
+test "three people play seven springs, and type each answer once" with scenarios {
+  with_tool(() => {
+    expect_game(
+      "longest_for_three.txt",
+      "--players 3 --humans 3 --seed 5 --plates 5 --springs 7",
+      "60,53,51,36 oak,23 ash,16,pass,pass,pass,26 elm,54,13,37,5,15,pass,pass,pass,25 elm,"
+        + "22 elm,39,28 ash,38,45,pass,pass,pass,59,27 ash,14,9,1,10,oak2,oak3,ash5,41,11,3,"
+        + "35 elm,47,31 ash,pass,pass,pass,21 ash,7,29 oak,24 elm,8,30 elm,elm7,pass,elm6,6,"
+        + "33 ash,17,12,20 ash,44",
+    )
+  })
+}
