@@ -68,6 +68,15 @@ fn ask(current: Game, seat: Seat, edit input: io.Reader) -> Pick? {
     }
   }
 
+  // No line is read after that one, and none is skipped before it.
+  claim before io.Reader.read_line {
+    every io.Reader.read_line returned line { typed_pick(current, line) is none }
+  }
+
+  claim every io.Reader.read_line returned line {
+    if typed_pick(current, line) is some(pick) { succeeds and result == pick }
+  }
+
   // A mistyped line can't end the game either.
   claim if succeeds and result is none {
     last commands.parse(_) returned some(:quit) or last io.Reader.read_line returned none
@@ -148,6 +157,17 @@ fn ask_fitting(current: Game, seat: Seat, edit input: io.Reader) -> Fitting? {
 
   claim every commands.parse(_) returned command {
     if command is some(:fit(typed)) and is_allowed(current.stand, seat, typed) {
+      succeeds and result is some(fitting) and is_meant(current.stand, typed, fitting)
+    }
+  }
+
+  // No line is read after that one, and none is skipped before it.
+  claim before io.Reader.read_line {
+    every io.Reader.read_line returned line { typed_fitting(current.stand, seat, line) is none }
+  }
+
+  claim every io.Reader.read_line returned line {
+    if typed_fitting(current.stand, seat, line) is some(typed) {
       succeeds and result is some(fitting) and is_meant(current.stand, typed, fitting)
     }
   }
@@ -244,12 +264,35 @@ pub fn play(take start: Game, humans: Size) {
       }
   }
 
+  // Nobody is asked twice for the same turn, and only a prompt can give up the game.
+  claim before ask(now) {
+    every ask(then) returned _ { is_past_pick(then, now) }
+  }
+
+  claim before ask_fitting(now) {
+    every ask_fitting(then) returned _ { is_past_fitting(then, now) }
+  }
+
+  claim if succeeds {
+    story.ending called or last ask returned none or last ask_fitting returned none
+  }
+
+  // Each pick that a prompt accepts is really made, and not just shown as a `try`.
+  claim after ask(_, seat) returned some(pick) { draft(_, seat, pick, "drafts") called }
+
+  // Input is only read as a prompt's lines, and none is lost in a second reader's buffer.
+  claim never uses Stdin except [io.stdin, io.Reader.read_line]
+  claim never uses io.Reader.read_line except [ask, ask_fitting]
+  claim io.stdin.calls.size <= 1
+
   var current = start, input = io.stdin()
   welcome(current.scores.size, current.springs, humans)
   say(story.spring(current, []))
   loop {
     invariant Game.end_spring.calls.size
       == current.stand.spring - if current.season is :spring { 1 } else { 0 }
+    invariant every ask(then) returned _ { is_past_pick(then, current) }
+    invariant every ask_fitting(then) returned _ { is_past_fitting(then, current) }
 
     match current.phase() {
       :draft(seat) => {
@@ -284,6 +327,31 @@ pub fn play(take start: Game, humans: Size) {
 }
 
 // The rest of this file states the rules for the claims, apart from the code that follows them.
+
+// Returns the legal pick that a line makes, if any.
+spec fn typed_pick(current: Game, line: List<u8>?) -> Pick? {
+  some(:draft(pick)) = commands.parse(try line) else return none
+  if any bird in current.flock { game.is_pick_of(pick, bird) } { pick } else { none }
+}
+
+spec fn typed_fitting(trees: Stand, seat: Seat, line: List<u8>?) -> TypedFitting? {
+  some(:fit(typed)) = commands.parse(try line) else return none
+  if is_allowed(trees, seat, typed) { typed } else { none }
+}
+
+// Whether the pick that was due `then` has been made by `now`.
+spec fn is_past_pick(then: Game, now: Game) -> Bool {
+  then.stand.spring < now.stand.spring
+    or (then.stand.spring == now.stand.spring and then.turns.size > now.turns.size)
+}
+
+// The same, for a turn in autumn.
+spec fn is_past_fitting(then: Game, now: Game) -> Bool {
+  then.stand.spring < now.stand.spring
+    or (then.stand.spring == now.stand.spring
+      and now.season is :autumn
+      and then.fitters.size > now.fitters.size)
+}
 
 spec fn is_allowed(trees: Stand, seat: Seat, typed: TypedFitting) -> Bool {
   :plate(name) = typed else return true
