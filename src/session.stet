@@ -291,6 +291,8 @@ pub fn play(take start: Game, humans: Size) {
   loop {
     invariant Game.end_spring.calls.size
       == current.stand.spring - if current.season is :spring { 1 } else { 0 }
+
+    // Every turn that has been asked for has been played.
     invariant every ask(then) returned _ { is_past_pick(then, current) }
     invariant every ask_fitting(then) returned _ { is_past_fitting(then, current) }
 
