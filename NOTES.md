@@ -1,7 +1,7 @@
 # Notes
 
 ## Open questions
-- **What should be dealt when three or four players want a longer game than the deck has cards for?** The ticket allows 3 to 10 springs, but the 60 cards last 10 springs for two players, 7 for three and 6 for four. After that a flock would run out, against rule 8. So just those games are refused, as a bad `--springs`. Three play by default, so 8 to 10 springs need `--players 2`. To allow them, either cards would have to return to the deck, so that a bird that left "for good" is dealt again, or there would have to be new cards, with strengths above 60.
+None.
 
 ## Rules that must always hold
 1. Once the birds have settled, none prefers a hole that suits it and is empty or held by a weaker bird.
@@ -19,6 +19,7 @@
 13. A seed deals the same starting holes at any length, and the same flock in each spring that two games share.
 14. Without `--springs`, or with `--springs 6`, every game prints just what it did before there was that option, the computers' picks and plates included. Only a last pick by rule 15, and what comes of it, may differ.
 15. On a game's last pick, a computer or `hint` wins alone if any legal pick would, and otherwise shares the win if any would. Every other pick and plate of theirs aims only at a lead over the average rival.
+16. My first legal pick, plate or pass is played at once, and I'm never asked again for that turn.
 
 ## Other rules
 The numbers for each species and tree are in src/birds.stet, and `rules` prints them.
@@ -45,7 +46,7 @@ The numbers for each species and tree are in src/birds.stet, and `rules` prints 
 - A closed pipe stops the game with 141. If the output can't be written for another reason, such as a full disk, the game goes on, and says so and exits with 101 when it ends.
 
 ### The length of a game
-- A game lasts 6 springs, or 3 to 10 by `--springs`, but at most 7 for three players and 6 for four. Any other length is a bad option, and the error names `--springs`.
+- A game lasts 6 springs, or 3 to 10 by `--springs`, but at most 7 for three players and 6 for four, since no card is dealt twice and there are no others. Any other length is a bad option, and the error names `--springs`.
 - The headings and `rules` give the game's own length. It changes neither the number of plates nor how long a bird stays.
 - On the board, a bird that stays through the last summer is there until "the end", and any other gives its last summer. Holes show growth in every year but the last.
 - Computers and `hint` look ahead to the end of this game and no further, and count the autumns that it has left.

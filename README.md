@@ -10,7 +10,7 @@ For six springs, or as many as you choose, two to four players draft wrens, wood
       3. Blue's starling 37, put out of elm2, takes elm3 from Green's woodpecker 23.
       4. Green's woodpecker 23, put out of elm3, takes fir1.
 
-Whoever raises the most fledglings wins. Computer players run the stand forward to the last spring before each pick, so they'll draft an owl for a hole that isn't wide enough yet.
+Whoever raises the most fledglings wins. Computer players run the stand forward to the last spring before each pick, so they'll draft an owl for a hole that isn't wide enough yet. Their picks and plates aim at a lead over the average rival, and so does `hint`. Only the game's very last pick is sure to take a win: it wins alone if any pick would, and otherwise shares the win if any would.
 
 ## Playing
 Build it with `stet build`, and then run one of these:
@@ -55,15 +55,17 @@ Each player has 2 metal plates for the whole game, or from 0 to 5 by `--plates`.
 
 **The players and the program**
 - A person's turn goes only to a pick, plate or pass that was read from their own line. No computer chooses for them.
-- Each prompt accepts the first legal answer, and no slip, `try` or hint uses up the turn. Unless there's an error, a prompt gives up only at `quit` or the end of the input.
+- Each prompt accepts the first legal answer, and no slip, `try` or hint uses up the turn. Unless there's an error, a prompt gives up only at `quit` or the end of the input, and nothing else stops a game early.
+- A person's first legal pick, plate or pass is played before another line is read, in every year, seat and season. No line is skipped, and no turn is asked for again once it's been answered.
 - A computer's picks and plates are always legal.
+- On a game's last pick, a computer wins alone if any legal pick would, and otherwise shares the win if any would. Each tree that a woodpecker could drill counts as a pick.
 - A computer never sees a hidden card. It chooses by what a person could know: the game's length, the stand, the flock, the scores, whose turns are to come, the players' plates, and which cards haven't been in a flock yet.
 - No option and no input makes the program panic in the middle of a game, or anywhere else. That doesn't cover running out of memory, or output that can't be written.
 
 **Where the proofs stop**
 - They take as given the numbers in src/birds.stet, and how many fledglings a bird raises in a hole, which is also what it prefers. Those are only tested.
-- They're about the game's state and its lists of moves. It's only tested that what's printed matches those, that a typed line is read as the pick or the hole that was meant, and that the options reach the game.
-- It's also only tested that an answer is played once a prompt has accepted it, that a prompt's only error is input that can't be read, and that the game goes on to its end unless a prompt gives up.
+- They're about the game's state and its lists of moves. It's only tested that what's printed matches those, that a typed line is read as the pick or the hole that was meant, that `hint` gives the computer's choice, and that the options reach the game.
+- It's also only tested that a prompt's only error is input that can't be read, and that the game never hangs.
 - They rely on what Stet's own libraries claim, some of which isn't proved.
 
 ## What's only tested
@@ -73,7 +75,9 @@ Each player has 2 metal plates for the whole game, or from 0 to 5 by `--plates`.
 - Settling is compared with a slow model that acts out each eviction.
 - The starting holes, that the board hides nothing about them, that ties in the order of picks can go either way, and that a seed repeats a game.
 - Reading commands, and the replies to a mistyped line, a hint or a `try`. Typing what a refusal advises does what was first asked.
+- In games where each line is typed once, as it's asked for, every prompt and turn is printed just when it's due.
 - The exit codes, including 1 for input that can't be read, and that just the lengths that the deck can't deal, or that aren't 3 to 10, are refused.
+- That a computer goes by its lead on every earlier pick, and among the last picks that finish best. Its picks in close games are compared with a plain model of that rule.
 - The computer's judgment: in set positions, some of them from every seat or at every length, and by beating a player who only thinks of this summer in at least 28 games of 40. With plates, it beats a copy of itself that always passes in at least 60 games of 100. With none, three games end in the scores that they did before there were plates. With two each, three games of six springs have the plates and scores that they did before `--springs`.
 
 None of the game's rules is left to a check at run time.
