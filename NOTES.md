@@ -6,20 +6,16 @@ None.
 ## Rules that must always hold
 1. Once the birds have settled, none prefers a hole that suits it and is empty or held by a weaker bird.
 2. No hole has two tenants, and no bird nests behind an entrance outside its range.
-3. No hole ever shrinks or disappears. Only a woodpecker's arrival makes one, and only its tenant widens it.
+3. No hole ever shrinks or disappears, and only a woodpecker's arrival makes one. A plated hole never changes width or loses its plate. Every other hole is widened by its tenant, and by nothing else.
 4. Every chain of evictions ends, and I'm shown all of it, in order. Only a stronger bird evicts mine.
 5. My score is the fledglings that my birds raised, and the most fledglings wins.
-6. A mistyped line never costs me my turn or changes the game, and the advice for a mistyped `try` is another `try`.
-7. Computer players look ahead to what the holes will become, but never see cards that I can't, or know more about the holes than I'm shown.
+6. My first legal pick, plate or pass is played at once, and I'm never asked again for that turn. In spring or in autumn, a mistyped line, a `try` or a hint never costs me my turn or a plate, or changes the game. If I mistype a `try` and am advised a line to type, that line is another `try`.
+7. Computer players look ahead to what the holes will become. But whether they pick or plate, they never see cards that I can't, or know more about the holes than I'm shown.
 8. No two birds are equally strong, and no flock runs out, so a game can always be played to its end.
-9. A plated hole never changes width or loses its plate, and every other hole is widened by its tenant.
-10. Nobody fits more plates than they were given, more than one in an autumn, or one where their own bird isn't nesting.
-11. In autumn too, a slip, a `try` or a hint never costs me my turn or a plate, and no computer sees a hidden card.
-12. A game that's played out scores exactly as many summers as it announced, and has no autumn after the last.
-13. A seed deals the same starting holes at any length, and the same flock in each spring that two games share.
-14. Without `--springs`, or with `--springs 6`, every game prints just what it did before there was that option, the computers' picks and plates included. Only a last pick by rule 15, and what comes of it, may differ.
-15. On a game's last pick, a computer or `hint` wins alone if any legal pick would, and otherwise shares the win if any would. Every other pick and plate of theirs aims only at a lead over the average rival.
-16. My first legal pick, plate or pass is played at once, and I'm never asked again for that turn.
+9. Nobody fits more plates than they were given, more than one in an autumn, or one where their own bird isn't nesting.
+10. A game that's played out scores exactly as many summers as it announced, and has no autumn after the last.
+11. A seed deals the same starting holes at any length, and the same flock in each spring that two games share.
+12. On a game's last pick, a computer or `hint` wins alone if any legal pick would, and otherwise shares the win if any would. Every other pick and plate of theirs aims only at a lead over the average rival.
 
 ## Other rules
 The numbers for each species and tree are in src/birds.stet, and `rules` prints them.
@@ -41,7 +37,7 @@ The numbers for each species and tree are in src/birds.stet, and `rules` prints 
 - People take the first seats, in the order Red, Blue, Green, Gold.
 - The same seed, options, picks and plates give the same game. A seed deals the same starting holes and flocks, whatever is picked or plated. The seed is on the first line.
 - Commands ignore case, a blank line is `look`, and a pick may be written `draft 55` or `owl 55`.
-- A typed line has no longest length. It's held whole, in up to about 22 times its size.
+- A typed line has no longest length. It's held whole, in up to about 24 times its size, which is what a huge line of one-letter words takes.
 - `quit` or the end of the input stops the game with no winner, and exits with 0. A bad option exits with 2, and input that can't be read with 1. Nothing is saved.
 - A closed pipe stops the game with 141. If the output can't be written for another reason, such as a full disk, the game goes on, and says so and exits with 101 when it ends.
 
@@ -57,9 +53,9 @@ The numbers for each species and tree are in src/birds.stet, and `rules` prints 
 - The hole must have no plate, and its tenant must be that player's, even one that's about to leave or that widens nothing. A player with no plate or no such hole is skipped, and if everyone is, autumn isn't announced.
 - A person types `ash2`, `plate ash2` or `pass`. With `try` first, they see the winter and next spring's opening chain if no more plates were fitted, and nothing of the next flock.
 - A refusal is the first that applies, with or without `try`: it isn't a command, there's no such hole, the hole has a plate, or the player has no bird in it.
-- A `try` that can't be read, such as `try ash`, gets the same "That isn't a command." as any other such line, with no `try` in its advice. Rule 6 is about advice that spells out a line to type.
+- A `try` that can't be read, such as `try ash`, gets the same "That isn't a command." as any other such line, with no `try` in its advice.
 - A hole's name is a tree and digits, spelled as on the board. So there's no hole `ash0` or `ash02`, and `yew1`, `ash 2` and `plate pass` aren't commands.
 - In spring, a line that would plate a hole, or try to, gets "Plates are fitted in autumn.", whether or not there's such a hole or a plate. `pass` and `try pass` aren't commands then, and nor is a pick in autumn.
 - A plated hole's bar ends in `|` and shows no growth. A person's board has "Plates left" while anyone has one. Winter says that a plate keeps a hole's width only where its tenant would have widened it.
 - Computers plate by looking ahead to the end of the game, and save a plate unless it gains more than 3 fledglings on the average rival. One with a plate for every autumn that's left fits it for any gain. In games for two, one beats a copy of itself that always passes at least 60 times in 100. Their picks allow for the plates already fitted.
-- With `--plates 0`, there's no autumn, though `rules` and `help` still tell of it. README.md's example names that option, so that it runs as shown.
+- With `--plates 0`, there's no autumn, though `rules` and `help` still tell of it.
