@@ -1,4 +1,5 @@
-// These tests run the real main on a simulated machine.
+// The command line and the exit codes. These tests run the real main on a simulated machine, and so
+// do those in prompts.tests and the three files of whole games, *_games.tests.
 import system { FakeEnv, FakeLog, FakeStdin, FakeStdout }
 import server/scenarios { run_command }
 import ./typists { every_pick }
@@ -22,33 +23,39 @@ test "a game with no seed prints the one that repeats it" with scenarios {
   })
 }
 
-test "a table of the wrong size is refused" with scenarios {
-  with_tool(() => {
-    for arguments in ["-p 1", "-p 5", "-p 2 --humans 3", "--humans -1", "-s -1", "--plates -1"] {
-      expect run_command(arguments).exit_code == 2
-    }
-  })
-}
-
-test "six plates are refused" with scenarios {
-  with_tool(() => {
-    game_run = run_command("--plates 6")
-    expect game_run.exit_code == 2
-      and game_run.stdout == ""
-      and game_run.stderr.contains("--plates")
-  })
-}
-
-pub fn expect_bad_springs(arguments: Str) {
+// The program stops before it prints anything, with an error that has these words.
+pub fn expect_refused(arguments: Str, reason: Str) {
   game_run = run_command(arguments)
-  expect game_run.exit_code == 2 and game_run.stdout == "" and game_run.stderr.contains("--springs")
+  expect game_run.exit_code == 2 and game_run.stdout == "" and game_run.stderr.contains(reason)
+}
+
+test "a table that isn't for two to four is refused" with scenarios {
+  with_tool(() => {
+    for arguments in ["-p 1", "-p 5"] { expect_refused(arguments, "--players") }
+  })
+}
+
+test "more people than players, or fewer than none, are refused" with scenarios {
+  with_tool(() => {
+    for arguments in ["-p 2 --humans 3", "--humans -1"] { expect_refused(arguments, "--humans") }
+  })
+}
+
+test "a negative seed is refused" with scenarios {
+  with_tool(() => expect_refused("-s -1", "--seed"))
+}
+
+test "a number of plates that isn't 0 to 5 is refused" with scenarios {
+  with_tool(() => {
+    for arguments in ["--plates -1", "--plates 6"] { expect_refused(arguments, "--plates") }
+  })
 }
 
 test "a length that isn't 3 to 10 springs is refused" with scenarios {
   with_tool(() => {
     for value in ["2", "11", "0", "-1", "4.5", "four", "99999999999999999999", ""] {
-      expect_bad_springs("--springs {value}")
-      expect_bad_springs("--players 2 --springs {value}")
+      expect_refused("--springs {value}", "--springs")
+      expect_refused("--players 2 --springs {value}", "--springs")
     }
   })
 }
@@ -59,7 +66,7 @@ test "a game is refused if the deck wouldn't last, and otherwise has the summers
   springs = each(3..11)
   arguments = "--players {players} --humans {players} --plates 5 --springs {springs} --seed 1"
   with_tool(() => {
-    if springs > longest { return expect_bad_springs(arguments) }
+    if springs > longest { return expect_refused(arguments, "--springs") }
     printed = run_command(arguments, input: every_pick()).stdout
     expect printed.contains("Draft 2 birds a spring, for {springs} springs.")
     expect printed.count(" of {springs} ===\n") == springs and printed.count("\nSummer ") == springs

@@ -1,7 +1,7 @@
 // Whole games, which the referee follows from their printed lines.
 import server/scenarios { run_command }
 import ./game { PlateCount, PlayerCount, SpringCount }
-import ./main { expect_bad_springs, with_tool }
+import ./main { expect_refused, with_tool }
 import ./referee
 import ./typists { every_pick, random_picks }
 
@@ -50,7 +50,7 @@ test "what's printed keeps the rules, at any length" (
 ) with scenarios {
   arguments = "-p {players} --humans {players} --plates {plates} --springs {springs} --seed {seed}"
   with_tool(() => {
-    if springs * (2 * players + 2) > 60 { return expect_bad_springs(arguments) }
+    if springs * (2 * players + 2) > 60 { return expect_refused(arguments, "--springs") }
     printed = run_command(arguments, input: random_picks(seed)).stdout
     expect referee.check_whole_game(printed, players, plates, springs) succeeds
   })

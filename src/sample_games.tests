@@ -134,7 +134,7 @@ test "four players play three springs with no plates" with scenarios {
   })
 }
 
-test "a game that asks for six springs is printed as before" with scenarios {
+test "a game that asks for six springs is printed like one that doesn't ask" with scenarios {
   with_tool(() => {
     expect_game(
       "skipped.txt",
@@ -204,7 +204,7 @@ test "three people play seven springs, and type each answer once" with scenarios
   })
 }
 
-test "with no plates, the computers reach the scores that they did before plates" with scenarios {
+test "with no plates, the computers reach these scores" with scenarios {
   (players, scores) = each(
     (2, "Red 139, Blue 153"),
     (3, "Red 104, Blue 79, Green 105"),
@@ -216,7 +216,7 @@ test "with no plates, the computers reach the scores that they did before plates
   })
 }
 
-test "in six springs, the computers plate and score as they did before --springs" with scenarios {
+test "in the usual game, the computers plate these holes and reach these scores" with scenarios {
   (players, plated, scores) = each(
     (2, "ash2 ash3 elm3 ash4", "Red 141, Blue 145"),
     (3, "ash3 elm3 ash4 ash5 ash8 ash6", "Red 119, Blue 130, Green 132"),
