@@ -5,17 +5,10 @@ import ./main { expect_refused, with_tool }
 import ./referee
 import ./typists { every_pick, random_picks }
 
-test "four people can play to the end" with scenarios {
-  with_tool(() => {
-    printed = run_command("-p 4 --humans 4 -s 1", input: every_pick()).stdout
-    for name in ["Red", "Blue", "Green", "Gold"] { expect printed.count("{name} drafts ") == 12 }
-    expect printed.contains("Fledglings raised: ")
-  })
-}
-
-test "what's printed keeps the rules, at every size of table" with scenarios {
+test "what's printed keeps the rules, at every size of table and with any number of people"
+    with scenarios {
   players = each(2..5)
-  arguments = "--players {players} --humans {each(0..3)} --seed {each(1..3)}"
+  arguments = "--players {players} --humans {each(0..players + 1)} --seed {each(1..3)}"
   with_tool(() => {
     printed = run_command(arguments, input: every_pick()).stdout
     expect referee.check_whole_game(printed, players, 2) succeeds
@@ -30,29 +23,20 @@ test "what's printed keeps the rules, in the computers' shortest and longest gam
   })
 }
 
-test "what's printed keeps the rules, whatever people try, pick and plate" (
-  players: PlayerCount,
-  plates: PlateCount,
-  seed: u64,
-) with scenarios {
-  with_tool(() => {
-    arguments = "--players {players} --humans {players} --plates {plates} --seed {seed}"
-    printed = run_command(arguments, input: random_picks(seed)).stdout
-    expect referee.check_whole_game(printed, players, plates) succeeds
-  })
-}
-
-test "what's printed keeps the rules, at any length" (
+test "what's printed keeps the rules at any length, whatever people try, pick and plate" (
   players: PlayerCount,
   plates: PlateCount,
   springs: SpringCount,
   seed: u64,
 ) with scenarios {
-  arguments = "-p {players} --humans {players} --plates {plates} --springs {springs} --seed {seed}"
+  options = "--players {players} --humans {players} --plates {plates} --seed {seed}"
   with_tool(() => {
-    if springs * (2 * players + 2) > 60 { return expect_refused(arguments, "--springs") }
-    printed = run_command(arguments, input: random_picks(seed)).stdout
-    expect referee.check_whole_game(printed, players, plates, springs) succeeds
+    // The deck lasts the usual length at every table, so no run goes without a whole game.
+    for (arguments, length) in [(options, 6), ("{options} --springs {springs}", springs)] {
+      if length * (2 * players + 2) > 60 { return expect_refused(arguments, "--springs") }
+      printed = run_command(arguments, input: random_picks(seed)).stdout
+      expect referee.check_whole_game(printed, players, plates, length) succeeds
+    }
   })
 }
 
