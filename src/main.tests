@@ -37,7 +37,9 @@ test "a table that isn't for two to four is refused" with scenarios {
 
 test "more people than players, or fewer than none, are refused" with scenarios {
   with_tool(() => {
-    for arguments in ["-p 2 --humans 3", "--humans -1"] { expect_refused(arguments, "--humans") }
+    for arguments in ["-p 2 --humans 3", "--players 2 --humans 3", "--humans -1"] {
+      expect_refused(arguments, "--humans")
+    }
   })
 }
 
@@ -58,6 +60,10 @@ test "a length that isn't 3 to 10 springs is refused" with scenarios {
       expect_refused("--players 2 --springs {value}", "--springs")
     }
   })
+}
+
+test "a game that's too long for the usual table is refused, with the limits" with scenarios {
+  with_tool(() => expect_refused("--springs 8", "at most 7 for three players, and 6 for four"))
 }
 
 test "a game is refused if the deck wouldn't last, and otherwise has the summers it announced"

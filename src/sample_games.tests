@@ -204,6 +204,53 @@ test "three people play seven springs, and type each answer once" with scenarios
   })
 }
 
+test "in spring, each refusal asks again, and its advice keeps a try" with scenarios {
+  with_tool(() => {
+    expect_game(
+      "spring_refusals.txt",
+      "--players 2 --humans 2 --seed 5",
+      "99,24,46 oak,try 99,try 24,try 46 oak,try 24 oak,24 ash,24 ash,46",
+    )
+  })
+}
+
+test "a try shows a whole chain, and leaves the board as it was" with scenarios {
+  with_tool(() => {
+    expect_game("tried_chain.txt", "--players 2 --humans 2 --seed 4", "46,39,3,try 57,look,57")
+  })
+}
+
+test "a pick may be spelled in several ways, but not with another bird's species" with scenarios {
+  with_tool(() => {
+    expect_game(
+      "spellings.txt",
+      "-p 2 --humans 2 -s 5",
+      "?,owl 46,starling 46,Draft 37,try Woodpecker 24 ELM,draft woodpecker 24 elm,17",
+    )
+  })
+}
+
+test "in autumn, slips and questions are answered, and the plate is then fitted" with scenarios {
+  with_tool(() => {
+    expect_game(
+      "autumn_slips.txt",
+      "--players 2 --humans 2 --seed 5",
+      "24 ash,46,23 ash,17,50,try 50,ash 2,try ash,ash02,plate pass,"
+        + "?,rules,look,try plate ash2,plate ash2",
+    )
+  })
+}
+
+test "a winter may change nothing, as its try foretold" with scenarios {
+  with_tool(() => {
+    expect_game(
+      "quiet_winter.txt",
+      "--players 2 --humans 2 --seed 6",
+      "60,57,18,2,try pass,pass,pass",
+    )
+  })
+}
+
 test "with no plates, the computers reach these scores" with scenarios {
   (players, scores) = each(
     (2, "Red 139, Blue 153"),
