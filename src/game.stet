@@ -16,10 +16,11 @@ pub const picks_each = 2
 // Even the last pick has this many other birds to turn down.
 const spare_birds = 2
 
-// The deck has just enough cards for four, in a game of the usual length.
+// How many sit at the table, whether they're people or computers. `deck_lasts` says how long a game
+// they can play.
 pub type PlayerCount = Int where 2 <= it <= 4
 
-// A player can fit one plate in each of the usual five autumns.
+// How many plates one player has, at the start or later. The limit is the same at any length.
 pub type PlateCount = Int where 0 <= it <= 5
 
 // The holes that a game starts with, two for each player and two more. The first is in the Old Oak.
@@ -88,11 +89,13 @@ pub type Game {
   // Nothing that the players do uses up the seed's numbers.
   claim every method except [end_autumn] { identical(@rng, (old self).rng) }
 
+fn cards_per_flock(players: PlayerCount) -> Size { picks_each * players + spare_birds }
+
 // Whether the deck has a full flock for every spring. No card is dealt twice.
 pub fn deck_lasts(players: PlayerCount, springs: SpringCount) -> Bool {
   claim result == (springs * flock_size(players) <= 60)
 
-  springs * (picks_each * players + spare_birds) <= birds.deck_size
+  springs * cards_per_flock(players) <= birds.deck_size
 }
 
 pub fn Game.new(
@@ -114,7 +117,7 @@ pub fn Game.new(
   trees = Stand.new(starting_holes(players, edit rng))
   scores: List<Size> = List.filled(players, 0)
   turns = order_of_picks(scores, edit rng)
-  flock = deal(edit undealt, turns.size + spare_birds, edit rng)
+  flock = deal(edit undealt, cards_per_flock(players), edit rng)
   plates = List.filled(players, plates_each)
   Game {
     springs,
@@ -306,7 +309,7 @@ pub fn Game.end_autumn(edit self) -> List<Move> {
   moves = @stand.pass_year()
   @season = :spring
   @turns = order_of_picks(@scores, edit @rng)
-  @flock = deal(edit @undealt, @turns.size + spare_birds, edit @rng)
+  @flock = deal(edit @undealt, cards_per_flock(@scores.size), edit @rng)
   moves
 }
 
