@@ -27,7 +27,7 @@ fn stay(resident: Resident, springs: SpringCount) -> Text {
 
 // `springs` is how long the game lasts.
 pub fn holes(trees: Stand, springs: SpringCount) -> List<Text> {
-  proved require every resident in trees.residents { names.has_color(resident) }
+  proved require every resident in trees.residents { names.has_color(resident.owner) }
 
   var rows: List<List<Text>> = [["Hole", "Made", "Entrance", "cm", "Tenant", "Raises", "Until"]]
   for tree in Tree.all {
@@ -88,17 +88,15 @@ fn flock(trees: Stand, offered: [Bird], seat: Seat) -> List<Text> {
 }
 
 fn standings(current: Game) -> Text {
-  List
-    .filled_by(current.scores.size, seat => {
-      "{names.player(seat)} {current.scores[seat]} (+{current.stand.fledglings(seat)})"
-    })
-    .join(", ")
+  names.each_player(
+    current.scores.size,
+    seat => "{current.scores[seat]} (+{current.stand.fledglings(seat)})",
+  )
 }
 
 fn plates_left(current: Game) -> Text {
-  counts =
-    List.filled_by(current.plates.size, seat => "{names.player(seat)} {current.plates[seat]}")
-  "Plates left: {counts.join(", ")}"
+  counts = names.each_player(current.plates.size, seat => "{current.plates[seat]}")
+  "Plates left: {counts}"
 }
 
 // All that a player needs to make a pick.

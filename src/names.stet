@@ -1,20 +1,26 @@
 // What players call each other, the birds and the holes.
 import ./birds { Bird }
+import ./game { PlayerCount }
 import ./nesting { HoleId, Resident, Seat }
 import ./stand { Stand }
 
 const colors: List<Text> = ["Red", "Blue", "Green", "Gold"]
 
 pub fn player(seat: Seat) -> Text {
-  proved require seat < colors.size
+  proved require has_color(seat)
 
   colors[seat]
+}
+
+// Lists something about each player, as in "Red 3, Blue 4".
+pub fn each_player(players: PlayerCount, detail: fn(Seat) -> Text) -> Text {
+  List.filled_by(players, seat => "{player(seat)} {detail(seat)}").join(", ")
 }
 
 pub fn bird(card: Bird) -> Text { "{card.species.name} {card.strength}" }
 
 pub fn resident(owned: Resident) -> Text {
-  proved require has_color(owned)
+  proved require has_color(owned.owner)
 
   "{player(owned.owner)}'s {bird(owned.bird)}"
 }
@@ -60,4 +66,4 @@ pub fn series(items: [Text], conjunction: Str = "and") -> Text {
   "{items[..items.size - 1].join(", ")} {conjunction} {items[items.size - 1]}"
 }
 
-pub spec fn has_color(owned: Resident) -> Bool { owned.owner < colors.size }
+pub spec fn has_color(seat: Seat) -> Bool { seat < colors.size }

@@ -55,9 +55,7 @@ pub fn arrival(trees: Stand, bird: Bird, moves: [Move]) -> List<Text> {
 }
 
 fn score_line(current: Game) -> Text {
-  List
-    .filled_by(current.scores.size, seat => "{names.player(seat)} {current.scores[seat]}")
-    .join(", ")
+  names.each_player(current.scores.size, seat => "{current.scores[seat]}")
 }
 
 // `before` and `after` are the game on either side of the summer.
@@ -85,7 +83,7 @@ pub fn autumn_turn(trees: Stand, seat: Seat, fitting: Fitting) -> Text {
 // the next flock.
 pub fn forecast(trees: Stand, seat: Seat, fitting: Fitting) -> List<Text> {
   proved require can_tell_turn(trees, seat, fitting) and trees.spring < game.most_springs
-  proved require every resident in trees.residents { names.has_color(resident) }
+  proved require every resident in trees.residents { names.has_color(resident.owner) }
 
   var before = copy trees
   if fitting is :plate(id) { before.fit_plate(id) }
@@ -102,14 +100,14 @@ pub fn forecast(trees: Stand, seat: Seat, fitting: Fitting) -> List<Text> {
 
 pub fn winter(before: Stand, after: Stand) -> List<Text> {
   proved require before.holes.size == after.holes.size
-  proved require every resident in before.residents { names.has_color(resident) }
+  proved require every resident in before.residents { names.has_color(resident.owner) }
 
   ["Winter {before.spring}."] + winter_changes(before, after)
 }
 
 fn winter_changes(before: Stand, after: Stand) -> List<Text> {
   proved require before.holes.size == after.holes.size
-  proved require every resident in before.residents { names.has_color(resident) }
+  proved require every resident in before.residents { names.has_color(resident.owner) }
 
   var lines = List<Text>()
   for id, hole in before.holes {
@@ -155,12 +153,12 @@ pub fn ending(current: Game) -> List<Text> {
 
 // Every bird and every hole in the move has a name.
 spec fn can_tell(trees: Stand, move: Move) -> Bool {
-  names.has_color(move.mover)
-    and (if move.evicted is some(victim) { names.has_color(victim) })
+  names.has_color(move.mover.owner)
+    and (if move.evicted is some(victim) { names.has_color(victim.owner) })
     and (if move.mover.home is some(id) { id < trees.holes.size })
     and (if move.to is some(id) { id < trees.holes.size })
 }
 
 spec fn can_tell_turn(trees: Stand, seat: Seat, fitting: Fitting) -> Bool {
-  seat < 4 and (if fitting is :plate(id) { id < trees.holes.size })
+  names.has_color(seat) and (if fitting is :plate(id) { id < trees.holes.size })
 }
