@@ -100,7 +100,7 @@ fn plates_left(current: Game) -> Text {
 }
 
 // All that a player needs to make a pick.
-pub fn for_turn(current: Game, seat: Seat) -> List<Text> {
+pub fn for_spring(current: Game, seat: Seat) -> List<Text> {
   var lines: List<Text> = ["", "Raised (+nesting): {standings(current)}"]
   if current.plates.any(left => left > 0) { lines.push(plates_left(current)) }
   lines.push("")

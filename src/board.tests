@@ -72,8 +72,8 @@ test "a plated hole's bar ends in |, and shows no growth" {
 }
 
 test "the spring board gives the plates under the scores, if there are any" {
-  expect for_turn(Game.new(2, 5, 3), 0)[2..4] == ["Plates left: Red 3, Blue 3", ""]
-  expect for_turn(Game.new(2, 5, 0), 0)[2] == ""
+  expect for_spring(Game.new(2, 5, 3), 0)[2..4] == ["Plates left: Red 3, Blue 3", ""]
+  expect for_spring(Game.new(2, 5, 0), 0)[2] == ""
 }
 
 test "the autumn board lists a player's holes by tree, and not by age" {

@@ -72,6 +72,6 @@ pub fn parse(line: [u8]) -> Command? {
 }
 
 // Returns what to type for a pick.
-pub fn spell(pick: Pick) -> Text {
+pub fn spell_pick(pick: Pick) -> Text {
   if pick.tree is some(tree) { "{pick.strength} {tree.name}" } else { "{pick.strength}" }
 }

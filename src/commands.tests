@@ -52,7 +52,7 @@ test "anything else is refused" {
 }
 
 test "every pick reads back as it's spelled" (pick: Pick) {
-  expect parse(spell(pick)) == :draft(pick)
+  expect parse(spell_pick(pick)) == :draft(pick)
 }
 
 test "no line makes it panic" (line: List<u8>) { _ = parse(line) }

@@ -210,7 +210,7 @@ fn Outlook.best_pick(self) -> Pick {
 }
 
 // Returns the pick for the player whose turn it is.
-pub fn choose(current: Game) -> Pick uses nothing {
+pub fn choose_pick(current: Game) -> Pick uses nothing {
   require not current.turns.is_empty()
   claim terminates
   claim any bird in current.flock { game.is_pick_of(result, bird) }
@@ -270,7 +270,7 @@ pub proof fn sees_no_hidden_card(one: Game, other: Game) {
   require one.stand == other.stand and one.flock == other.flock and one.springs == other.springs
   require one.undealt.all(card => other.undealt.has(card))
   require other.undealt.all(card => one.undealt.has(card))
-  claim choose(one) == choose(other)
+  claim choose_pick(one) == choose_pick(other)
 
   same_members_sorted(one.undealt, other.undealt, (a, b) => a.strength < b.strength)
 }
@@ -294,7 +294,7 @@ pub fn throws_away_no_win(current: Game, seat: Seat, other_pick: Pick) -> ProofO
   proved require any bird in current.flock { game.is_pick_of(other_pick, bird) }
   claim succeeds and result
 
-  pick = choose(current)
+  pick = choose_pick(current)
   var chosen = copy current, other = copy current
   _ = chosen.draft(pick)
   _ = other.draft(other_pick)

@@ -279,7 +279,7 @@ test "it usually beats a player who only thinks of this summer" {
     var current = Game.new(2, u64(seed), 0)
     loop {
       match current.phase() {
-        :draft(0) => _ = current.draft(choose(current))
+        :draft(0) => _ = current.draft(choose_pick(current))
         :draft(seat) => _ = current.draft(shortsighted_pick(current, seat))
         :summer => current.end_spring()
         :autumn(_) => current.fit(:pass)

@@ -29,7 +29,7 @@ const starting_widths = [8, 3, 5, 4, 2, 6, 3, 7, 4, 2]
 // A bird from the flock, and the tree that it drills if it's a woodpecker.
 pub data Pick { strength: Int, tree: Tree? = none }
 
-pub type Refusal = not_in_flock(Int) | needs_tree(Bird) | cannot_drill(Bird)
+pub type PickRefusal = not_in_flock(Int) | needs_tree(Bird) | cannot_drill(Bird)
 
 // What a player does with a turn in autumn.
 pub type Fitting = plate(HoleId) | pass
@@ -203,9 +203,9 @@ pub fn Game.phase(self) -> Phase {
 // Returns the bird that's picked, or fails with what's wrong with the pick.
 pub fn Pick.bird_in(self, flock: [Bird]) -> Bird {
   bird = flock.first_where(offered => offered.strength == @strength)
-    else fail Refusal.not_in_flock(@strength)
-  if bird.drills() and @tree is none { fail Refusal.needs_tree(bird) }
-  if not bird.drills() and @tree is not none { fail Refusal.cannot_drill(bird) }
+    else fail PickRefusal.not_in_flock(@strength)
+  if bird.drills() and @tree is none { fail PickRefusal.needs_tree(bird) }
+  if not bird.drills() and @tree is not none { fail PickRefusal.cannot_drill(bird) }
   bird
 }
 

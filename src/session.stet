@@ -3,7 +3,7 @@ import io
 import ./board
 import ./commands { Command, TypedFitting }
 import ./computer
-import ./game { Fitting, Game, Pick, Refusal }
+import ./game { Fitting, Game, Pick, PickRefusal }
 import ./guide
 import ./names
 import ./nesting { Seat }
@@ -14,14 +14,14 @@ const not_a_pick = "That isn't a command. Type a bird's number, or help."
 const not_a_fitting = "That isn't a command. Type a hole's name, or pass."
 
 // Why a plate can't go on the hole of this name.
-type PlateRefusal = no_hole(Text) | has_plate(Text) | no_bird(Text)
+type FittingRefusal = no_hole(Text) | has_plate(Text) | no_bird(Text)
 
 fn say(lines: [Text]) {
   for line in lines { Console.print(line) }
 }
 
 // The advice keeps a `try`, since a player who typed it without one would lose the turn.
-fn explain(refusal: Refusal, command: Command) -> Text {
+fn explain_pick(refusal: PickRefusal, command: Command) -> Text {
   prefix = if command is :preview(_) { "try " } else { "" }
   match refusal {
     :not_in_flock(strength) => "There's no bird {strength} in the flock."
@@ -82,7 +82,7 @@ fn ask(current: Game, seat: Seat, edit input: io.Reader) -> Pick? {
     last commands.parse(_) returned some(:quit) or last io.Reader.read_line returned none
   }
 
-  say(board.for_turn(current, seat))
+  say(board.for_spring(current, seat))
   loop {
     say(["", "{names.player(seat)}, which bird? (a number, or help)"])
     line = try input.read_line()
@@ -100,15 +100,16 @@ fn ask(current: Game, seat: Seat, edit input: io.Reader) -> Pick? {
         :preview(pick) => preview(current, seat, pick)
         :fit(typed) | :preview_fit(typed) =>
           Console.print(if typed is :pass { not_a_pick } else { "Plates are fitted in autumn." })
-        :hint =>
-          Console.print("A computer would type \"{commands.spell(computer.choose(current))}\".")
-        :look => say(board.for_turn(current, seat))
+        :hint => Console.print(
+          "A computer would type \"{commands.spell_pick(computer.choose_pick(current))}\"."
+        )
+        :look => say(board.for_spring(current, seat))
         :rules => Console.print(guide.rules(current.springs))
         :help => Console.print(guide.help)
         :quit => return none
       }
     } catch refusal {
-      Console.print(explain(refusal, command))
+      Console.print(explain_pick(refusal, command))
     }
   }
 }
@@ -122,13 +123,13 @@ fn check_fitting(trees: Stand, seat: Seat, typed: TypedFitting) -> Fitting {
   }
 
   :plate(name) = typed else return :pass
-  id = names.find_hole(trees, name) else fail PlateRefusal.no_hole(name)
-  if trees.holes[id].has_plate { fail PlateRefusal.has_plate(name) }
-  if not trees.holes_to_plate(seat).has(id) { fail PlateRefusal.no_bird(name) }
+  id = names.find_hole(trees, name) else fail FittingRefusal.no_hole(name)
+  if trees.holes[id].has_plate { fail FittingRefusal.has_plate(name) }
+  if not trees.holes_to_plate(seat).has(id) { fail FittingRefusal.no_bird(name) }
   :plate(id)
 }
 
-fn explain_plate(refusal: PlateRefusal) -> Text {
+fn explain_fitting(refusal: FittingRefusal) -> Text {
   match refusal {
     :no_hole(name) => "There's no hole {name}."
     :has_plate(name) => "{name} has a plate already."
@@ -199,7 +200,7 @@ fn ask_fitting(current: Game, seat: Seat, edit input: io.Reader) -> Fitting? {
         :quit => return none
       }
     } catch refusal {
-      Console.print(explain_plate(refusal))
+      Console.print(explain_fitting(refusal))
     }
   }
 }
@@ -241,7 +242,7 @@ pub fn play(take start: Game, humans: Size) {
 
   // A computer's seat gets no pick but the one that's proved to see no hidden card.
   claim before draft(position, seat, pick, _) {
-    if seat >= humans { pick == computer.choose(position) }
+    if seat >= humans { pick == computer.choose_pick(position) }
   }
 
   // A person's seat gets no pick but the one that they typed.
@@ -299,7 +300,7 @@ pub fn play(take start: Game, humans: Size) {
     match current.phase() {
       :draft(seat) => {
         pick = if seat >= humans {
-          computer.choose(current)
+          computer.choose_pick(current)
         } else {
           ask(current, seat, edit input) else break
         }

@@ -17,10 +17,15 @@ fn random_turns(take start: Game, humans: Int, edit rng: random.Rng) -> List<Tur
     match current.phase() {
       :draft(seat) => {
         picks = game.legal_picks(current.flock)
-        pick = if seat < humans { picks[rng.below(picks.size)] } else { computer.choose(current) }
+        pick = if seat < humans {
+          picks[rng.below(picks.size)]
+        } else {
+          computer.choose_pick(current)
+        }
+
         turns.push(Turn {
           seat,
-          answer: commands.spell(pick),
+          answer: commands.spell_pick(pick),
           prompt: "{names.player(seat)}, which bird? (a number, or help)",
           told: "{names.player(seat)} drafts {names.bird(pick.bird_in(current.flock))}.",
         })

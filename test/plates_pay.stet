@@ -7,7 +7,7 @@ fn winners(seed: u64, plater: Seat) -> List<Seat> {
   var current = Game.new(2, seed, 2)
   loop {
     match current.phase() {
-      :draft(_) => _ = current.draft(computer.choose(current))
+      :draft(_) => _ = current.draft(computer.choose_pick(current))
       :summer => current.end_spring()
       :autumn(seat) =>
         current.fit(if seat == plater { computer.choose_fitting(current) } else { :pass })
