@@ -1,6 +1,8 @@
 // Reads what a player types.
 import ./birds { Species, Tree }
-import ./game { Pick }
+import ./game { Fitting, Pick }
+import ./names
+import ./stand { Stand }
 
 // A turn in autumn as it was typed. There may be no hole of that name.
 pub type TypedFitting = plate(Text) | pass
@@ -74,4 +76,11 @@ pub fn parse(line: [u8]) -> Command? {
 // Returns what to type for a pick.
 pub fn spell_pick(pick: Pick) -> Text {
   if pick.tree is some(tree) { "{pick.strength} {tree.name}" } else { "{pick.strength}" }
+}
+
+// Returns what to type for a turn in autumn.
+pub fn spell_fitting(trees: Stand, fitting: Fitting) -> Text {
+  proved require if fitting is :plate(id) { id < trees.holes.size }
+
+  if fitting is :plate(id) { names.hole(trees, id) } else { "pass" }
 }

@@ -1,3 +1,5 @@
+import ./samples { Site, holes_at }
+
 test "a pick is a number, and perhaps a tree" {
   expect parse("41") == :draft(Pick { strength: 41 })
   expect parse("  Draft\t23 FIR ") == :draft(Pick { strength: 23, tree: :fir })
@@ -53,6 +55,15 @@ test "anything else is refused" {
 
 test "every pick reads back as it's spelled" (pick: Pick) {
   expect parse(spell_pick(pick)) == :draft(pick)
+}
+
+test "every turn in autumn reads back as it's spelled" (sites: List<Site>) {
+  trees = Stand.new(holes_at(sites))
+  expect parse(spell_fitting(trees, :pass)) == :fit(:pass)
+  for id in 0..sites.size {
+    expect parse(spell_fitting(trees, :plate(id))) is some(:fit(:plate(name)))
+      and names.find_hole(trees, name) == id
+  }
 }
 
 test "no line makes it panic" (line: List<u8>) { _ = parse(line) }

@@ -140,8 +140,7 @@ fn explain_fitting(refusal: FittingRefusal) -> Text {
 fn autumn_hint(current: Game) -> Text {
   proved require current.phase() is :autumn(_)
 
-  fitting = computer.choose_fitting(current)
-  line = if fitting is :plate(id) { names.hole(current.stand, id) } else { "pass" }
+  line = commands.spell_fitting(current.stand, computer.choose_fitting(current))
   "A computer would type \"{line}\"."
 }
 

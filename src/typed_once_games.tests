@@ -43,7 +43,7 @@ fn random_turns(take start: Game, humans: Int, edit rng: random.Rng) -> List<Tur
           :pass
         }
 
-        answer = if fitting is :plate(id) { names.hole(current.stand, id) } else { "pass" }
+        answer = commands.spell_fitting(current.stand, fitting)
         turns.push(Turn {
           seat,
           answer,
