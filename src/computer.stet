@@ -29,31 +29,24 @@ type Outlook {
   claim 2 <= @scores.size <= 4 and @seat < @scores.size
   claim every score in @scores { score <= stand.most_fledglings * game.most_springs }
 
+// Returns the outlook of the player whose turn it is, in spring or in autumn.
 fn Outlook.of(current: Game) -> Outlook {
-  require not current.turns.is_empty()
+  require not current.turns.is_empty() or not current.fitters.is_empty()
 
-  Outlook {
-    springs: current.springs,
-    stand: current.stand,
-    flock: current.flock,
-    undealt: current.undealt,
-    seat: current.turns[0],
-    scores: current.scores,
-    later_picks: current.turns.size - 1,
+  (seat, later_picks) = if current.season is :spring {
+    (current.turns[0], current.turns.size - 1)
+  } else {
+    (current.fitters[0], 0)
   }
-}
-
-fn Outlook.in_autumn(current: Game) -> Outlook {
-  require not current.fitters.is_empty()
 
   Outlook {
     springs: current.springs,
     stand: current.stand,
     flock: current.flock,
     undealt: current.undealt,
-    seat: current.fitters[0],
+    seat,
     scores: current.scores,
-    later_picks: 0,
+    later_picks,
   }
 }
 
@@ -99,7 +92,11 @@ fn Outlook.summer_lead(self, trees: Stand) -> Int {
 
   var lead = 0
   for seat in 0..@players() {
+    // These bound the lead, so that no sum of leads can overflow. Each rival that's been counted
+    // has taken off one summer's fledglings at most.
     invariant -stand.most_fledglings * (seat - if seat > @seat { 1 } else { 0 }) <= lead
+
+    // Only this player's own fledglings add to it, and they're counted just once.
     invariant lead <= if seat > @seat { most_lead } else { 0 }
 
     lead += trees.fledglings(seat) * if seat == @seat { @players() - 1 } else { -1 }
@@ -156,21 +153,24 @@ fn Outlook.lead_from(self, take start: Stand, take soon: List<Arrival>, later: [
   }
 }
 
-// How a game ends for one player, from the worst to the best.
-type Finish = loss | shared_win | sole_win
+// How a game ends for one player. In this order, a loss is below a shared win, and that's below a
+// win alone.
+data Finish { is_win: Bool, is_sole_win: Bool }
+
+Finish is Ordered
 
 fn finish_of(scores: [Size], seat: Seat) -> Finish {
   proved require seat < scores.size
-  claim (result is not :loss) == is_a_winner(scores, seat)
-  claim (result is :sole_win) == is_only_winner(scores, seat)
+  claim result.is_win == is_a_winner(scores, seat)
+  claim result.is_sole_win == is_only_winner(scores, seat)
 
-  var finish = Finish.sole_win
+  var is_sole_win = true
   for rival, score in scores {
-    if score > scores[seat] { return :loss }
-    if score == scores[seat] and rival != seat { finish = :shared_win }
+    if score > scores[seat] { return Finish { is_win: false, is_sole_win: false } }
+    if score == scores[seat] and rival != seat { is_sole_win = false }
   }
 
-  finish
+  Finish { is_win: true, is_sole_win }
 }
 
 fn Outlook.is_last_pick(self) -> Bool { @stand.spring == @springs and @later_picks == 0 }
@@ -192,21 +192,33 @@ fn Outlook.finish_after(self, pick: Pick) -> Finish {
   finish_of(@scores_after(pick), @seat)
 }
 
+// Returns the lead that the pick gives, added up over all these futures.
+fn Outlook.total_lead(self, pick: Pick, futures: [Future]) -> Int {
+  proved require futures.size == future_count
+    and every future in futures { is_possible(self, future) }
+  proved require any bird in @flock { game.is_pick_of(pick, bird) }
+
+  futures.sum(future => @lead_after(pick, future))
+}
+
 fn Outlook.best_pick(self) -> Pick {
   claim terminates
   claim any bird in @flock { game.is_pick_of(result, bird) }
   claim if @is_last_pick() {
-    every pick in game.legal_picks(@flock) {
-      Int(@finish_after(pick)) <= Int(@finish_after(result))
-    }
+    every pick in game.legal_picks(@flock) { @finish_after(pick) <= @finish_after(result) }
   }
 
+  picks = game.legal_picks(@flock)
   futures = @futures()
-  game.legal_picks(@flock).max_by(pick => {
-    // Before the last pick, the finish depends on what the others will do.
-    finish = if @is_last_pick() { Int(@finish_after(pick)) } else { 0 }
-    (finish, futures.sum(future => @lead_after(pick, future)))
-  }) else panic("a flock always has birds to spare")
+
+  // Before the last pick, the finish depends on what the others will do, so only the lead counts.
+  best = if @is_last_pick() {
+    picks.max_by(pick => (@finish_after(pick), @total_lead(pick, futures)))
+  } else {
+    picks.max_by(pick => @total_lead(pick, futures))
+  }
+
+  best else panic("a flock always has birds to spare")
 }
 
 // Returns the pick for the player whose turn it is.
@@ -260,8 +272,10 @@ pub fn choose_fitting(current: Game) -> Fitting uses nothing {
   claim terminates
   claim if result is :plate(id) { stand.may_plate(current.stand, current.fitters[0], id) }
 
-  Outlook.in_autumn(current).best_fitting(current.plates[current.fitters[0]])
+  Outlook.of(current).best_fitting(current.plates[current.fitters[0]])
 }
+
+// The rest of this file is for the claims.
 
 // Two games that look the same get the same pick, whichever flocks they'll go on to deal. A person
 // who counts the cards knows which are left, but nothing about their order.
@@ -309,14 +323,12 @@ pub fn throws_away_no_win(current: Game, seat: Seat, other_pick: Pick) -> ProofO
   prove chosen.scores == foreseen.0
   prove other.scores == foreseen.1
   prove game.legal_picks(current.flock).has(other_pick)
-  prove Int(outlook.finish_after(other_pick)) <= Int(outlook.finish_after(pick))
+  prove outlook.finish_after(other_pick) <= outlook.finish_after(pick)
   proof_only(
     (if is_a_winner(other.scores, seat) { is_a_winner(chosen.scores, seat) })
       and (if is_only_winner(other.scores, seat) { is_only_winner(chosen.scores, seat) })
   )
 }
-
-// The rest of this file is for the claims.
 
 // One player's fledglings count once against each rival, and there are at most three.
 const most_lead = 3 * stand.most_fledglings

@@ -206,7 +206,7 @@ test "it knows just what a person who counts the cards would" {
         later_picks: 0,
       }
 
-      expect Outlook.in_autumn(current) == counted
+      expect Outlook.of(current) == counted
       current.fit(:plate(current.stand.holes_to_plate(seat)[0]))
     }
 
