@@ -31,23 +31,27 @@ fn explain_pick(refusal: PickRefusal, command: Command) -> Text {
   }
 }
 
-// Makes the pick, and tells all that comes of it.
-fn draft(edit current: Game, seat: Seat, pick: Pick, verb: Str) {
+fn play_pick(edit current: Game, seat: Seat, pick: Pick) {
   proved require current.phase() == :draft(seat)
   claim before Game.draft(_, made) { made == pick }
   claim if succeeds { current.turns == (old current.turns)[1..] }
 
   bird = pick.bird_in(current.flock)
   moves = current.draft(pick)
-  say(["", "{names.player(seat)} {verb} {names.bird(bird)}."])
+  say(["", "{names.player(seat)} drafts {names.bird(bird)}."])
   say(story.arrival(current.stand, bird, moves))
 }
 
-fn preview(current: Game, seat: Seat, pick: Pick) {
+// The bird joins a copy of the stand, so that the claims can take each `Game.draft` for a real
+// pick.
+fn preview_pick(current: Game, seat: Seat, pick: Pick) {
   proved require current.phase() == :draft(seat)
 
-  var imagined = copy current
-  draft(edit imagined, seat, pick, "could draft")
+  bird = pick.bird_in(current.flock)
+  var imagined = copy current.stand
+  moves = imagined.admit(bird, seat, pick.tree)
+  say(["", "{names.player(seat)} could draft {names.bird(bird)}."])
+  say(story.arrival(imagined, bird, moves))
 }
 
 // Asks until the player makes a legal pick. Returns none if they quit, or the input ends.
@@ -97,7 +101,7 @@ fn ask(current: Game, seat: Seat, edit input: io.Reader) -> Pick? {
           _ = pick.bird_in(current.flock)
           return pick
         }
-        :preview(pick) => preview(current, seat, pick)
+        :preview(pick) => preview_pick(current, seat, pick)
         :fit(typed) | :preview_fit(typed) =>
           Console.print(if typed is :pass { not_a_pick } else { "Plates are fitted in autumn." })
         :hint => Console.print(
@@ -239,22 +243,17 @@ pub fn play(take start: Game, humans: Size) {
   // A game that's played out has scored just as many summers as it has springs.
   claim before story.ending(_) { Game.end_spring.calls.size == (old start).springs }
 
-  // A computer's seat gets no pick but the one that's proved to see no hidden card.
-  claim before draft(position, seat, pick, _) {
-    if seat >= humans { pick == computer.choose_pick(position) }
+  // A computer's seat gets just what the computer chose, which is proved to see no hidden card. A
+  // person's gets just what they typed.
+  claim before Game.draft(position, pick) {
+    position.turns.first() is some(seat)
+      and if seat >= humans {
+        pick == computer.choose_pick(position)
+      } else {
+        last ask(seat: seat) returned typed and typed == pick
+      }
   }
 
-  // A person's seat gets no pick but the one that they typed.
-  claim before draft(_, seat, pick, verb) {
-    if seat < humans and verb != "could draft" {
-      last ask(seat: seat) returned typed and typed == pick
-    }
-  }
-
-  // No pick goes around those two claims.
-  claim never uses Game.draft except [draft]
-
-  // In autumn too, a seat gets just what the computer chose, or what the person typed.
   claim before Game.fit(position, fitting) {
     position.fitters.first() is some(seat)
       and if seat >= humans {
@@ -264,7 +263,8 @@ pub fn play(take start: Game, humans: Size) {
       }
   }
 
-  // Nobody is asked twice for the same turn, and only a prompt can give up the game.
+  // Each pick that a prompt accepts is played, and nobody is asked twice for the same turn.
+  claim after ask(_, seat) returned some(pick) { play_pick(_, seat, pick) called }
   claim before ask(now) {
     every ask(then) returned _ { is_past_pick(then, now) }
   }
@@ -273,12 +273,13 @@ pub fn play(take start: Game, humans: Size) {
     every ask_fitting(then) returned _ { is_past_fitting(then, now) }
   }
 
+  // No pick is made but by the function that tells of it.
+  claim never uses Game.draft except [play_pick]
+
+  // Only a prompt can give up the game.
   claim if succeeds {
     story.ending called or last ask returned none or last ask_fitting returned none
   }
-
-  // Each pick that a prompt accepts is really made, and not just shown as a `try`.
-  claim after ask(_, seat) returned some(pick) { draft(_, seat, pick, "drafts") called }
 
   // Input is only read as a prompt's lines, and none is lost in a second reader's buffer.
   claim never uses Stdin except [io.stdin, io.Reader.read_line]
@@ -304,7 +305,7 @@ pub fn play(take start: Game, humans: Size) {
           ask(current, seat, edit input) else break
         }
 
-        draft(edit current, seat, pick, "drafts") catch _ { panic("the pick was checked") }
+        play_pick(edit current, seat, pick) catch _ { panic("the pick was checked") }
       }
       :summer => end_spring(edit current)
       :autumn(seat) => {
