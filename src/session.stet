@@ -13,6 +13,9 @@ import ./story
 const not_a_pick = "That isn't a command. Type a bird's number, or help."
 const not_a_fitting = "That isn't a command. Type a hole's name, or pass."
 
+// What a player does with a turn, in spring or in autumn.
+type Answer = pick(Pick) | fitting(Fitting)
+
 // Why a plate can't go on the hole of this name.
 type FittingRefusal = no_hole(Text) | has_plate(Text) | no_bird(Text)
 
@@ -20,26 +23,135 @@ fn say(lines: [Text]) {
   for line in lines { Console.print(line) }
 }
 
-// The advice keeps a `try`, since a player who typed it without one would lose the turn.
-fn explain_pick(refusal: PickRefusal, command: Command) -> Text {
-  prefix = if command is :preview(_) { "try " } else { "" }
-  match refusal {
-    :not_in_flock(strength) => "There's no bird {strength} in the flock."
-    :needs_tree(bird) =>
-      "Name a tree for it to drill, as in \"{prefix}{bird.strength} oak\" (or ash, elm or fir)."
-    :cannot_drill(bird) => "Only woodpeckers drill, so just type \"{prefix}{bird.strength}\"."
+// Asks until the player gives a legal answer. Returns none if they quit, or the input ends.
+fn ask(current: Game, seat: Seat, edit input: io.Reader) -> Answer? {
+  proved require is_turn_of(current, seat)
+  claim if succeeds and result is some(answer) { is_legal(current, seat, answer) }
+
+  // The turn goes to the first legal answer that's typed, and no other line can use it up.
+  claim if succeeds and result is some(answer) {
+    last io.Reader.read_line returned line and typed_answer(current, seat, line) == answer
+  }
+
+  claim every io.Reader.read_line returned line {
+    if typed_answer(current, seat, line) is some(answer) { succeeds and result == answer }
+  }
+
+  // No line is read after that one.
+  claim before io.Reader.read_line {
+    every io.Reader.read_line returned line { typed_answer(current, seat, line) is none }
+  }
+
+  // A mistyped line can't end the game either.
+  claim if succeeds and result is none {
+    last io.Reader.read_line returned line and is_goodbye(line)
+  }
+
+  show_board(current, seat)
+  loop {
+    // No line so far has been a legal answer.
+    invariant every io.Reader.read_line returned line { typed_answer(current, seat, line) is none }
+
+    say(["", question(current, seat)])
+    line = try input.read_line()
+    match commands.parse(line) {
+      some(:hint) => Console.print(hint(current))
+      some(:look) => show_board(current, seat)
+      some(:rules) => Console.print(guide.rules(current.springs))
+      some(:help) => Console.print(guide.help)
+      some(:quit) => return none
+      attempt => if current.season is :spring {
+        if accept_pick(current, seat, attempt) is some(pick) { return :pick(pick) }
+      } else {
+        if accept_fitting(current, seat, attempt) is some(fitting) { return :fitting(fitting) }
+      }
+    }
   }
 }
 
-fn play_pick(edit current: Game, seat: Seat, pick: Pick) {
-  proved require current.phase() == :draft(seat)
-  claim before Game.draft(_, made) { made == pick }
-  claim if succeeds { current.turns == (old current.turns)[1..] }
+fn show_board(current: Game, seat: Seat) {
+  proved require is_turn_of(current, seat)
 
-  bird = pick.bird_in(current.flock)
-  moves = current.draft(pick)
-  say(["", "{names.player(seat)} drafts {names.bird(bird)}."])
-  say(story.arrival(current.stand, bird, moves))
+  if current.season is :spring {
+    say(board.for_spring(current, seat))
+  } else {
+    say(board.for_autumn(current, seat))
+  }
+}
+
+fn question(current: Game, seat: Seat) -> Text {
+  proved require is_turn_of(current, seat)
+
+  if current.season is :spring {
+    "{names.player(seat)}, which bird? (a number, or help)"
+  } else {
+    "{names.player(seat)}, plate a hole? (a hole's name, or pass)"
+  }
+}
+
+fn hint(current: Game) -> Text {
+  proved require current.phase() is :draft(_) | :autumn(_)
+
+  line = match computer_answer(current) {
+    :pick(pick) => commands.spell_pick(pick)
+    :fitting(fitting) => commands.spell_fitting(current.stand, fitting)
+  }
+
+  "A computer would type \"{line}\"."
+}
+
+fn computer_answer(current: Game) -> Answer {
+  proved require current.phase() is :draft(_) | :autumn(_)
+
+  if current.season is :spring {
+    :pick(computer.choose_pick(current))
+  } else {
+    :fitting(computer.choose_fitting(current))
+  }
+}
+
+// Returns the pick if the command makes a legal one. Otherwise it shows the `try`, or says what's
+// wrong.
+fn accept_pick(current: Game, seat: Seat, command: Command?) -> Pick? {
+  proved require current.phase() == :draft(seat)
+  claim result == legal_pick(current, command)
+
+  {
+    match command {
+      some(:draft(pick)) => {
+        _ = pick.bird_in(current.flock)
+        return pick
+      }
+      some(:preview(pick)) => preview_pick(current, seat, pick)
+      some(:fit(:plate(_)) | :preview_fit(:plate(_))) =>
+        Console.print("Plates are fitted in autumn.")
+      else => Console.print(not_a_pick)
+    }
+  } catch refusal {
+    Console.print(explain_pick(refusal, is_try: command is some(:preview(_))))
+  }
+
+  none
+}
+
+// The same, for a plate or a pass.
+fn accept_fitting(current: Game, seat: Seat, command: Command?) -> Fitting? {
+  proved require current.phase() == :autumn(seat)
+  claim result == legal_fitting(current.stand, seat, command)
+
+  trees = current.stand
+  {
+    match command {
+      some(:fit(typed)) => return check_fitting(trees, seat, typed)
+      some(:preview_fit(typed)) =>
+        say(story.forecast(trees, seat, check_fitting(trees, seat, typed)))
+      else => Console.print(not_a_fitting)
+    }
+  } catch refusal {
+    Console.print(explain_fitting(refusal))
+  }
+
+  none
 }
 
 // The bird joins a copy of the stand, so that the claims can take each `Game.draft` for a real
@@ -54,76 +166,12 @@ fn preview_pick(current: Game, seat: Seat, pick: Pick) {
   say(story.arrival(imagined, bird, moves))
 }
 
-// Asks until the player makes a legal pick. Returns none if they quit, or the input ends.
-fn ask(current: Game, seat: Seat, edit input: io.Reader) -> Pick? {
-  proved require current.phase() == :draft(seat)
-  claim if succeeds and result is some(pick) {
-    any bird in current.flock { game.is_pick_of(pick, bird) }
-  }
-
-  // The turn goes to the first legal pick that's typed, and no other line can use it up.
-  claim if succeeds and result is some(pick) {
-    last commands.parse(_) returned command and command == Command.draft(pick)
-  }
-
-  claim every commands.parse(_) returned command {
-    if command is some(:draft(pick)) and any bird in current.flock { game.is_pick_of(pick, bird) } {
-      succeeds and result == pick
-    }
-  }
-
-  // No line is read after that one, and none is skipped before it.
-  claim before io.Reader.read_line {
-    every io.Reader.read_line returned line { typed_pick(current, line) is none }
-  }
-
-  claim every io.Reader.read_line returned line {
-    if typed_pick(current, line) is some(pick) { succeeds and result == pick }
-  }
-
-  // A mistyped line can't end the game either.
-  claim if succeeds and result is none {
-    last commands.parse(_) returned some(:quit) or last io.Reader.read_line returned none
-  }
-
-  say(board.for_spring(current, seat))
-  loop {
-    say(["", "{names.player(seat)}, which bird? (a number, or help)"])
-    line = try input.read_line()
-    command = commands.parse(line) else {
-      Console.print(not_a_pick)
-      continue
-    }
-
-    {
-      match command {
-        :draft(pick) => {
-          _ = pick.bird_in(current.flock)
-          return pick
-        }
-        :preview(pick) => preview_pick(current, seat, pick)
-        :fit(typed) | :preview_fit(typed) =>
-          Console.print(if typed is :pass { not_a_pick } else { "Plates are fitted in autumn." })
-        :hint => Console.print(
-          "A computer would type \"{commands.spell_pick(computer.choose_pick(current))}\"."
-        )
-        :look => say(board.for_spring(current, seat))
-        :rules => Console.print(guide.rules(current.springs))
-        :help => Console.print(guide.help)
-        :quit => return none
-      }
-    } catch refusal {
-      Console.print(explain_pick(refusal, command))
-    }
-  }
-}
-
 // Returns the turn that was typed, or fails with the first thing that's wrong with it.
 fn check_fitting(trees: Stand, seat: Seat, typed: TypedFitting) -> Fitting {
   claim if succeeds {
-    is_allowed(trees, seat, typed) and is_meant(trees, typed, result)
+    meant_fitting(trees, seat, typed) == result
   } else {
-    not is_allowed(trees, seat, typed)
+    meant_fitting(trees, seat, typed) is none
   }
 
   :plate(name) = typed else return :pass
@@ -131,6 +179,17 @@ fn check_fitting(trees: Stand, seat: Seat, typed: TypedFitting) -> Fitting {
   if trees.holes[id].has_plate { fail FittingRefusal.has_plate(name) }
   if not trees.holes_to_plate(seat).has(id) { fail FittingRefusal.no_bird(name) }
   :plate(id)
+}
+
+// The advice keeps a `try`, since a player who typed it without one would lose the turn.
+fn explain_pick(refusal: PickRefusal, is_try: Bool) -> Text {
+  prefix = if is_try { "try " } else { "" }
+  match refusal {
+    :not_in_flock(strength) => "There's no bird {strength} in the flock."
+    :needs_tree(bird) =>
+      "Name a tree for it to drill, as in \"{prefix}{bird.strength} oak\" (or ash, elm or fir)."
+    :cannot_drill(bird) => "Only woodpeckers drill, so just type \"{prefix}{bird.strength}\"."
+  }
 }
 
 fn explain_fitting(refusal: FittingRefusal) -> Text {
@@ -141,71 +200,25 @@ fn explain_fitting(refusal: FittingRefusal) -> Text {
   }
 }
 
-fn autumn_hint(current: Game) -> Text {
-  proved require current.phase() is :autumn(_)
+fn play_pick(edit current: Game, seat: Seat, pick: Pick) {
+  proved require current.phase() == :draft(seat)
+  claim before Game.draft(_, made) { made == pick }
+  claim if succeeds { current.turns == (old current.turns)[1..] }
 
-  line = commands.spell_fitting(current.stand, computer.choose_fitting(current))
-  "A computer would type \"{line}\"."
+  bird = pick.bird_in(current.flock)
+  moves = current.draft(pick)
+  say(["", "{names.player(seat)} drafts {names.bird(bird)}."])
+  say(story.arrival(current.stand, bird, moves))
 }
 
-// Asks until the player passes, or names a hole that they may plate. Returns none if they quit, or
-// the input ends.
-fn ask_fitting(current: Game, seat: Seat, edit input: io.Reader) -> Fitting? {
+fn play_fitting(edit current: Game, seat: Seat, fitting: Fitting) {
   proved require current.phase() == :autumn(seat)
-  claim if succeeds and result is some(:plate(id)) { stand.may_plate(current.stand, seat, id) }
+  proved require if fitting is :plate(id) { stand.may_plate(current.stand, seat, id) }
+  claim before Game.fit(_, made) { made == fitting }
+  claim current.fitters == (old current.fitters)[1..]
 
-  // The turn goes to the first legal plate or pass that's typed, and no other line can use it up.
-  claim if succeeds and result is some(fitting) {
-    last commands.parse(_) returned some(:fit(typed)) and is_meant(current.stand, typed, fitting)
-  }
-
-  claim every commands.parse(_) returned command {
-    if command is some(:fit(typed)) and is_allowed(current.stand, seat, typed) {
-      succeeds and result is some(fitting) and is_meant(current.stand, typed, fitting)
-    }
-  }
-
-  // No line is read after that one, and none is skipped before it.
-  claim before io.Reader.read_line {
-    every io.Reader.read_line returned line { typed_fitting(current.stand, seat, line) is none }
-  }
-
-  claim every io.Reader.read_line returned line {
-    if typed_fitting(current.stand, seat, line) is some(typed) {
-      succeeds and result is some(fitting) and is_meant(current.stand, typed, fitting)
-    }
-  }
-
-  // A mistyped line can't end the game either.
-  claim if succeeds and result is none {
-    last commands.parse(_) returned some(:quit) or last io.Reader.read_line returned none
-  }
-
-  trees = current.stand
-  say(board.for_autumn(current, seat))
-  loop {
-    say(["", "{names.player(seat)}, plate a hole? (a hole's name, or pass)"])
-    line = try input.read_line()
-    command = commands.parse(line) else {
-      Console.print(not_a_fitting)
-      continue
-    }
-
-    {
-      match command {
-        :fit(typed) => return check_fitting(trees, seat, typed)
-        :preview_fit(typed) => say(story.forecast(trees, seat, check_fitting(trees, seat, typed)))
-        :draft(_) | :preview(_) => Console.print(not_a_fitting)
-        :hint => Console.print(autumn_hint(current))
-        :look => say(board.for_autumn(current, seat))
-        :rules => Console.print(guide.rules(current.springs))
-        :help => Console.print(guide.help)
-        :quit => return none
-      }
-    } catch refusal {
-      Console.print(explain_fitting(refusal))
-    }
-  }
+  current.fit(fitting)
+  Console.print(story.autumn_turn(current.stand, seat, fitting))
 }
 
 fn end_spring(edit current: Game) {
@@ -250,7 +263,7 @@ pub fn play(take start: Game, humans: Size) {
       and if seat >= humans {
         pick == computer.choose_pick(position)
       } else {
-        last ask(seat: seat) returned typed and typed == pick
+        last ask(seat: seat) returned some(:pick(typed)) and typed == pick
       }
   }
 
@@ -259,31 +272,30 @@ pub fn play(take start: Game, humans: Size) {
       and if seat >= humans {
         fitting == computer.choose_fitting(position)
       } else {
-        last ask_fitting(seat: seat) returned typed and typed == fitting
+        last ask(seat: seat) returned some(:fitting(typed)) and typed == fitting
       }
   }
 
-  // Each pick that a prompt accepts is played, and nobody is asked twice for the same turn.
-  claim after ask(_, seat) returned some(pick) { play_pick(_, seat, pick) called }
+  // Each answer that a prompt accepts is played, and nobody is asked twice for the same turn.
+  claim after ask(_, seat) returned some(:pick(pick)) { play_pick(_, seat, pick) called }
+  claim after ask(_, seat) returned some(:fitting(fitting)) {
+    play_fitting(_, seat, fitting) called
+  }
+
   claim before ask(now) {
-    every ask(then) returned _ { is_past_pick(then, now) }
+    every ask(then) returned _ { is_past_turn(then, now) }
   }
 
-  claim before ask_fitting(now) {
-    every ask_fitting(then) returned _ { is_past_fitting(then, now) }
-  }
-
-  // No pick is made but by the function that tells of it.
+  // No turn is played but by the functions that tell of it.
   claim never uses Game.draft except [play_pick]
+  claim never uses Game.fit except [play_fitting]
 
   // Only a prompt can give up the game.
-  claim if succeeds {
-    story.ending called or last ask returned none or last ask_fitting returned none
-  }
+  claim if succeeds { story.ending called or last ask returned none }
 
   // Input is only read as a prompt's lines, and none is lost in a second reader's buffer.
   claim never uses Stdin except [io.stdin, io.Reader.read_line]
-  claim never uses io.Reader.read_line except [ask, ask_fitting]
+  claim never uses io.Reader.read_line except [ask]
   claim io.stdin.calls.size <= 1
 
   var current = start, input = io.stdin()
@@ -294,30 +306,24 @@ pub fn play(take start: Game, humans: Size) {
       == current.stand.spring - if current.season is :spring { 1 } else { 0 }
 
     // Every turn that has been asked for has been played.
-    invariant every ask(then) returned _ { is_past_pick(then, current) }
-    invariant every ask_fitting(then) returned _ { is_past_fitting(then, current) }
+    invariant every ask(then) returned _ { is_past_turn(then, current) }
 
     match current.phase() {
-      :draft(seat) => {
-        pick = if seat >= humans {
-          computer.choose_pick(current)
+      :draft(seat) | :autumn(seat) => {
+        answer = if seat >= humans {
+          computer_answer(current)
         } else {
           ask(current, seat, edit input) else break
         }
 
-        play_pick(edit current, seat, pick) catch _ { panic("the pick was checked") }
+        match answer {
+          :pick(pick) => play_pick(edit current, seat, pick) catch _ {
+            panic("the pick was checked")
+          }
+          :fitting(fitting) => play_fitting(edit current, seat, fitting)
+        }
       }
       :summer => end_spring(edit current)
-      :autumn(seat) => {
-        fitting = if seat >= humans {
-          computer.choose_fitting(current)
-        } else {
-          ask_fitting(current, seat, edit input) else break
-        }
-
-        current.fit(fitting)
-        Console.print(story.autumn_turn(current.stand, seat, fitting))
-      }
       :winter => end_autumn(edit current)
       :over => {
         say(story.ending(current))
@@ -331,37 +337,55 @@ pub fn play(take start: Game, humans: Size) {
 
 // The rest of this file states the rules for the claims, apart from the code that follows them.
 
-// Returns the legal pick that a line makes, if any.
-spec fn typed_pick(current: Game, line: List<u8>?) -> Pick? {
-  some(:draft(pick)) = commands.parse(try line) else return none
+spec fn is_turn_of(current: Game, seat: Seat) -> Bool {
+  current.phase() == :draft(seat) or current.phase() == :autumn(seat)
+}
+
+spec fn is_legal(current: Game, seat: Seat, answer: Answer) -> Bool {
+  match answer {
+    :pick(pick) => current.season is :spring
+      and any bird in current.flock { game.is_pick_of(pick, bird) }
+    :fitting(fitting) => current.season is :autumn
+      and (if fitting is :plate(id) { stand.may_plate(current.stand, seat, id) })
+  }
+}
+
+// Returns the legal answer that a line gives, if any.
+spec fn typed_answer(current: Game, seat: Seat, line: List<u8>?) -> Answer? {
+  command = commands.parse(try line)
+  if current.season is :spring {
+    :pick(try legal_pick(current, command))
+  } else {
+    :fitting(try legal_fitting(current.stand, seat, command))
+  }
+}
+
+spec fn legal_pick(current: Game, command: Command?) -> Pick? {
+  some(:draft(pick)) = command else return none
   if any bird in current.flock { game.is_pick_of(pick, bird) } { pick } else { none }
 }
 
-spec fn typed_fitting(trees: Stand, seat: Seat, line: List<u8>?) -> TypedFitting? {
-  some(:fit(typed)) = commands.parse(try line) else return none
-  if is_allowed(trees, seat, typed) { typed } else { none }
+spec fn legal_fitting(trees: Stand, seat: Seat, command: Command?) -> Fitting? {
+  some(:fit(typed)) = command else return none
+  meant_fitting(trees, seat, typed)
 }
 
-// Whether the pick that was due `then` has been made by `now`.
-spec fn is_past_pick(then: Game, now: Game) -> Bool {
-  then.stand.spring < now.stand.spring
-    or (then.stand.spring == now.stand.spring and then.turns.size > now.turns.size)
+// Returns none unless it's a pass, or the name of a hole that this player may plate.
+spec fn meant_fitting(trees: Stand, seat: Seat, typed: TypedFitting) -> Fitting? {
+  :plate(name) = typed else return :pass
+  id = try names.find_hole(trees, name)
+  if stand.may_plate(trees, seat, id) { :plate(id) } else { none }
 }
 
-// The same, for a turn in autumn.
-spec fn is_past_fitting(then: Game, now: Game) -> Bool {
-  then.stand.spring < now.stand.spring
-    or (then.stand.spring == now.stand.spring
-      and now.season is :autumn
-      and then.fitters.size > now.fitters.size)
+// Whether the input has ended, or the line is `quit`.
+spec fn is_goodbye(line: List<u8>?) -> Bool {
+  typed = line else return true
+  commands.parse(typed) is some(:quit)
 }
 
-spec fn is_allowed(trees: Stand, seat: Seat, typed: TypedFitting) -> Bool {
-  :plate(name) = typed else return true
-  names.find_hole(trees, name) is some(id) and stand.may_plate(trees, seat, id)
-}
-
-spec fn is_meant(trees: Stand, typed: TypedFitting, fitting: Fitting) -> Bool {
-  :plate(name) = typed else return fitting is :pass
-  fitting is :plate(id) and names.find_hole(trees, name) == id
+// Whether the turn that was due `then` has been played by `now`.
+spec fn is_past_turn(then: Game, now: Game) -> Bool {
+  if then.stand.spring != now.stand.spring { return then.stand.spring < now.stand.spring }
+  if then.season is :spring { return then.turns.size > now.turns.size }
+  now.season is :autumn and then.fitters.size > now.fitters.size
 }
