@@ -1,3 +1,4 @@
+import /test/walk
 import ./nesting { Hole }
 import ./samples { card, hole }
 
@@ -177,40 +178,27 @@ test "it plates against birds that haven't been dealt yet" {
 test "it knows just what a person who counts the cards would" {
   (players, springs) = each((2, 6), (3, 6), (4, 6), (2, 10), (3, 7), (4, 3))
   var current = Game.new(players, 11, 2, springs), seen = Set<Bird>()
-  while current.phase() != :over {
+  while walk.next_turn(edit current) is some(turn) {
     seen.extend(current.flock)
-    while current.phase() is :draft(seat) {
-      counted = Outlook {
-        springs,
-        stand: current.stand,
-        flock: current.flock,
-        undealt: birds.deck().filter(bird => not seen.has(bird)),
-        seat,
-        scores: current.scores,
-        later_picks: current.turns.size - 1,
-      }
-
-      expect Outlook.of(current) == counted
-      _ = current.draft(game.legal_picks(current.flock)[0])
+    (seat, later_picks) = match turn {
+      :draft(picker) => (picker, current.turns.size - 1)
+      :autumn(fitter) => (fitter, 0)
     }
 
-    current.end_spring()
-    while current.phase() is :autumn(seat) {
-      counted = Outlook {
-        springs,
-        stand: current.stand,
-        flock: current.flock,
-        undealt: birds.deck().filter(bird => not seen.has(bird)),
-        seat,
-        scores: current.scores,
-        later_picks: 0,
-      }
-
-      expect Outlook.of(current) == counted
-      current.fit(:plate(current.stand.holes_to_plate(seat)[0]))
+    expect Outlook.of(current) == Outlook {
+      springs,
+      stand: current.stand,
+      flock: current.flock,
+      undealt: birds.deck().filter(bird => not seen.has(bird)),
+      seat,
+      scores: current.scores,
+      later_picks,
     }
 
-    if current.phase() is :winter { _ = current.end_autumn() }
+    match turn {
+      :draft(_) => _ = current.draft(game.legal_picks(current.flock)[0])
+      :autumn(_) => current.fit(:plate(current.stand.holes_to_plate(seat)[0]))
+    }
   }
 }
 
@@ -242,10 +230,7 @@ test "in a close game, it goes by the lead, except that on the last pick a win c
 ) {
   var current = Game.new(players, seed, 0, 3), rng = random.stream(seed, 1)
   for picks_left in reverse 0..6 * players {
-    if current.phase() is :summer {
-      current.end_spring()
-      _ = current.end_autumn()
-    }
+    expect walk.next_picker(edit current) is not none
 
     // Each rival would end this summer a little ahead, so the pick often decides who wins it.
     var outlook = Outlook.of(current)
@@ -258,8 +243,7 @@ test "in a close game, it goes by the lead, except that on the last pick a win c
       expect outlook.best_pick() == expected_pick(outlook, picks_left == 0)
     }
 
-    picks = game.legal_picks(current.flock)
-    _ = current.draft(picks[rng.below(picks.size)])
+    _ = current.draft(walk.random_pick(current, edit rng))
   }
 }
 
@@ -277,15 +261,9 @@ test "it usually beats a player who only thinks of this summer" {
   var wins = 0
   for seed in 0..40 {
     var current = Game.new(2, u64(seed), 0)
-    loop {
-      match current.phase() {
-        :draft(0) => _ = current.draft(choose_pick(current))
-        :draft(seat) => _ = current.draft(shortsighted_pick(current, seat))
-        :summer => current.end_spring()
-        :autumn(_) => current.fit(:pass)
-        :winter => _ = current.end_autumn()
-        :over => break
-      }
+    while walk.next_picker(edit current) is some(seat) {
+      pick = if seat == 0 { choose_pick(current) } else { shortsighted_pick(current, seat) }
+      _ = current.draft(pick)
     }
 
     if current.leaders() == [0] { wins += 1 }

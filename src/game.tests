@@ -1,14 +1,8 @@
+import /test/walk
 import ./samples { card, hole }
 
 fn Game.draft_strongest(edit self) {
   while @phase() is :draft(_) { _ = @draft(legal_picks(@flock)[0]) }
-}
-
-// Plays from the end of a draft to the next spring, and fits every plate that can be fitted.
-fn Game.finish_year(edit self) {
-  @end_spring()
-  while @phase() is :autumn(seat) { @fit(:plate(@stand.holes_to_plate(seat)[0])) }
-  if @phase() is :winter { _ = @end_autumn() }
 }
 
 test "a pick names a bird in the flock, and a tree only for a woodpecker" {
@@ -54,8 +48,8 @@ test "the seed decides the flocks, whatever is drafted or plated" (seed: u64) {
     expect one.flock == other.flock
     one.draft_strongest()
     while other.phase() is :draft(_) { _ = other.draft(legal_picks(other.flock).reversed()[0]) }
-    one.finish_year()
-    other.finish_year()
+    _ = walk.next_picker(edit one)
+    _ = walk.next_picker(edit other)
   }
 }
 
@@ -98,8 +92,8 @@ test "a seed deals the same holes and flocks at any length" (seed: u64) {
       expect short.flock == long.flock
       short.draft_strongest()
       long.draft_strongest()
-      short.finish_year()
-      long.finish_year()
+      _ = walk.next_picker(edit short)
+      _ = walk.next_picker(edit long)
     }
   }
 }
@@ -118,8 +112,7 @@ test "any game lasts as long as was asked, with two birds each a spring and no c
     expect game.flock.size == 2 * players + 2
     dealt.extend(game.flock)
     while game.phase() is :draft(seat) {
-      picks = legal_picks(game.flock)
-      pick = picks[rng.below(picks.size)]
+      pick = walk.random_pick(game, edit rng)
       _ = game.draft(pick)
       expect game.stand.residents.any(
         new => new.bird.strength == pick.strength and new.owner == seat
@@ -131,7 +124,7 @@ test "any game lasts as long as was asked, with two birds each a spring and no c
       if game.stand.tenant(id) is some(tenant) { raised[tenant.owner] += hole.brood(tenant.bird) }
     }
 
-    game.finish_year()
+    _ = walk.next_picker(edit game)
     expect game.stand.holes.count(one => one.has_plate) + game.plates.sum() == players * plates
   }
 

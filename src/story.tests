@@ -1,4 +1,5 @@
 import random
+import /test/walk
 import ./samples { card, hole }
 
 fn admitted(edit trees: Stand, strength: Int, owner: Seat, tree: birds.Tree? = none) -> List<Text> {
@@ -52,19 +53,14 @@ test "the story of a pick says what became of the newcomer, and of every bird th
   seed: u64,
 ) {
   var current = Game.new(players, seed, 0), rng = random.stream(seed, 1)
-  while current.phase() != :over {
-    while current.phase() is :draft(_) {
-      before = copy current.stand.residents
-      pick = rng.choice(game.legal_picks(current.flock)) else panic("the flock is empty")
-      moves = current.draft(pick)
-      lines = arrival(current.stand, card(pick.strength), moves)
-      for resident in current.stand.residents.filter(now => not before.has(now)) {
-        expect lines.any(line => tells_home(line, current.stand, resident))
-      }
+  while walk.next_picker(edit current) is not none {
+    before = copy current.stand.residents
+    pick = walk.random_pick(current, edit rng)
+    moves = current.draft(pick)
+    lines = arrival(current.stand, card(pick.strength), moves)
+    for resident in current.stand.residents.filter(now => not before.has(now)) {
+      expect lines.any(line => tells_home(line, current.stand, resident))
     }
-
-    current.end_spring()
-    if current.phase() is :winter { _ = current.end_autumn() }
   }
 }
 

@@ -1,6 +1,7 @@
 // Games in which each line is typed once, when it's asked for, so that a lost answer is noticed.
 import random
 import server/scenarios { becomes_true, start_command }
+import /test/walk
 import ./commands
 import ./computer
 import ./game { Game, PlateCount, PlayerCount, SpringCount }
@@ -13,12 +14,11 @@ data Turn { seat: Int, answer: Text, prompt: Text, told: Text }
 // Plays a game with no terminal, in which each person chooses at random among the legal answers.
 fn random_turns(take start: Game, humans: Int, edit rng: random.Rng) -> List<Turn> {
   var current = start, turns = List<Turn>()
-  loop {
-    match current.phase() {
+  while walk.next_turn(edit current) is some(due) {
+    match due {
       :draft(seat) => {
-        picks = game.legal_picks(current.flock)
         pick = if seat < humans {
-          picks[rng.below(picks.size)]
+          walk.random_pick(current, edit rng)
         } else {
           computer.choose_pick(current)
         }
@@ -53,11 +53,10 @@ fn random_turns(take start: Game, humans: Int, edit rng: random.Rng) -> List<Tur
 
         current.fit(fitting)
       }
-      :summer => current.end_spring()
-      :winter => _ = current.end_autumn()
-      :over => return turns
     }
   }
+
+  turns
 }
 
 fn prompts_and_turns(printed: Str) -> List<Text> {

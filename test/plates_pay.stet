@@ -2,19 +2,19 @@
 import /src/computer
 import /src/game { Game }
 import /src/nesting { Seat }
+import ./walk
 
 fn winners(seed: u64, plater: Seat) -> List<Seat> {
   var current = Game.new(2, seed, 2)
-  loop {
-    match current.phase() {
+  while walk.next_turn(edit current) is some(turn) {
+    match turn {
       :draft(_) => _ = current.draft(computer.choose_pick(current))
-      :summer => current.end_spring()
       :autumn(seat) =>
         current.fit(if seat == plater { computer.choose_fitting(current) } else { :pass })
-      :winter => _ = current.end_autumn()
-      :over => return current.leaders()
     }
   }
+
+  current.leaders()
 }
 
 fn main() -> u8 {
