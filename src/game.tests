@@ -5,6 +5,10 @@ fn Game.draft_strongest(edit self) {
   while @phase() is :draft(_) { _ = @draft(legal_picks(@flock)[0]) }
 }
 
+fn Game.draft_weakest(edit self) {
+  while @phase() is :draft(_) { _ = @draft(legal_picks(@flock).reversed()[0]) }
+}
+
 test "a pick names a bird in the flock, and a tree only for a woodpecker" {
   flock = [card(40), card(20)]
   expect Pick { strength: 40 }.bird_in(flock) == card(40)
@@ -41,18 +45,6 @@ test "a tie for the lead is shared" {
   expect game.leaders() == [0, 2]
 }
 
-test "the seed decides the flocks, whatever is drafted or plated" (seed: u64) {
-  var one = Game.new(2, seed, 0), other = Game.new(2, seed, 5)
-  expect one.stand == other.stand
-  for _ in 0..6 {
-    expect one.flock == other.flock
-    one.draft_strongest()
-    while other.phase() is :draft(_) { _ = other.draft(legal_picks(other.flock).reversed()[0]) }
-    _ = walk.next_picker(edit one)
-    _ = walk.next_picker(edit other)
-  }
-}
-
 test "autumn goes from the leader down, with ties in seat order, and skips who can't plate" {
   var trees = Stand.new(List.filled(4, hole(:elm, 3)))
   for seat in 0..4 { _ = trees.admit(card(9 - seat), seat) }
@@ -83,17 +75,19 @@ test "the deck lasts ten springs for two players, seven for three and six for fo
   for springs in 3..=10 { expect deck_lasts(players, springs) == (springs <= longest) }
 }
 
-test "a seed deals the same holes and flocks at any length" (seed: u64) {
-  (players, longest) = each((2, 10), (3, 7), (4, 6))
-  for springs in 3..longest {
-    var short = Game.new(players, seed, 0, springs), long = Game.new(players, seed, 5, longest)
-    expect short.stand == long.stand
+test "a seed deals the same holes and flocks at any length, whatever is drafted or plated" (
+  seed: u64,
+) {
+  (players, longer) = each((2, 6), (2, 10), (3, 7), (4, 6))
+  for springs in 3..=longer {
+    var one = Game.new(players, seed, 0, springs), other = Game.new(players, seed, 5, longer)
+    expect one.stand == other.stand
     for _ in 0..springs {
-      expect short.flock == long.flock
-      short.draft_strongest()
-      long.draft_strongest()
-      _ = walk.next_picker(edit short)
-      _ = walk.next_picker(edit long)
+      expect one.flock == other.flock
+      one.draft_strongest()
+      other.draft_weakest()
+      _ = walk.next_picker(edit one)
+      _ = walk.next_picker(edit other)
     }
   }
 }
