@@ -2,8 +2,8 @@ import /test/walk
 import ./nesting { Hole }
 import ./samples { card, hole }
 
-// Seat 0 has the last pick of a spring in a game for two, and no more birds will come.
-fn last_turn(take trees: Stand, flock: [Int], springs: game.SpringCount = 6) -> Outlook {
+// Seat 0 is to pick in a game for two, and no more birds will come, in this spring or a later one.
+fn spring_outlook(take trees: Stand, flock: [Int], springs: game.SpringCount = 6) -> Outlook {
   Outlook {
     springs,
     stand: trees,
@@ -15,12 +15,17 @@ fn last_turn(take trees: Stand, flock: [Int], springs: game.SpringCount = 6) -> 
   }
 }
 
+// The same, for a turn in autumn. What's left of the flock plays no part in that.
+fn autumn_outlook(take trees: Stand, springs: game.SpringCount = 6) -> Outlook {
+  spring_outlook(trees, [1], springs)
+}
+
 // The same turn at another table, for a player so far ahead that the win isn't at stake.
 fn Outlook.in_seat(self, seat: Seat, players: game.PlayerCount) -> Outlook {
   Outlook { ..self, seat, scores: List.filled_by(players, at => if at == seat { 99 } else { 0 }) }
 }
 
-fn last_pick(take trees: Stand, flock: [Int]) -> Pick { last_turn(trees, flock).best_pick() }
+fn pick_from(take trees: Stand, flock: [Int]) -> Pick { spring_outlook(trees, flock).best_pick() }
 
 fn stand_in(spring: Int, take holes: List<Hole>) -> Stand {
   var trees = Stand.new(holes)
@@ -30,15 +35,15 @@ fn stand_in(spring: Int, take holes: List<Hole>) -> Stand {
 
 test "it drafts an owl with nowhere to go, if a starling is about to widen a hole for it" {
   var trees = stand_in(1, [hole(:oak, 6), hole(:ash, 2)])
-  expect last_pick(trees, [55, 5]).strength == 5
+  expect pick_from(trees, [55, 5]).strength == 5
   _ = trees.admit(card(40), 1)
-  expect last_pick(trees, [55, 5]).strength == 55
+  expect pick_from(trees, [55, 5]).strength == 55
 }
 
 test "in the last spring, what a hole will become is worth nothing" {
   var trees = stand_in(6, [hole(:oak, 6), hole(:ash, 2)])
   _ = trees.admit(card(40), 1)
-  expect last_pick(trees, [55, 5]).strength == 5
+  expect pick_from(trees, [55, 5]).strength == 5
 }
 
 test "its pick looks ahead to the end of this game, and no further" {
@@ -49,7 +54,7 @@ test "its pick looks ahead to the end of this game, and no further" {
   // three. The wren raises 6 in the ash for two.
   var trees = stand_in(spring, [hole(:oak, 6), hole(:ash, 2)])
   _ = trees.admit(card(40), 1)
-  outlook = last_turn(trees, [55, 5], springs)
+  outlook = spring_outlook(trees, [55, 5], springs)
   future = Future { this_spring: [], later: [] }
   years = min(springs - spring, 3)
   expect outlook.lead_after(Pick { strength: 55 }, future) == [-4, 0, 4, 8][years]
@@ -60,7 +65,7 @@ test "its pick looks ahead to the end of this game, and no further" {
 test "it drills where its waiting starling will do best, once the hole is wide enough" {
   var trees = stand_in(1, [])
   _ = trees.admit(card(40), 0)
-  expect last_pick(trees, [20]) == Pick { strength: 20, tree: :ash }
+  expect pick_from(trees, [20]) == Pick { strength: 20, tree: :ash }
 }
 
 test "in any seat, it would rather evict any rival's bird than its own" {
@@ -72,7 +77,7 @@ test "in any seat, it would rather evict any rival's bird than its own" {
     var trees = stand_in(6, [hole(:fir, 2), hole(:ash, 7)])
     _ = trees.admit(card(1), wren_owner)
     _ = trees.admit(card(37), starling_owner)
-    pick = last_turn(trees, [40, 5]).in_seat(seat, players).best_pick()
+    pick = spring_outlook(trees, [40, 5]).in_seat(seat, players).best_pick()
     expect pick.strength == if wren_owner == seat { 40 } else { 5 }
   }
 }
@@ -87,19 +92,19 @@ test "it harms any rival that it can, when that costs it nothing" {
   for (tenant, evictor) in [(1, 5), (37, 40)] {
     var trees = stand_in(6, [hole(:oak, 2), hole(:ash, 7)])
     _ = trees.admit(card(tenant), rival)
-    pick = last_turn(trees, [40, 5]).in_seat(seat, players).best_pick()
+    pick = spring_outlook(trees, [40, 5]).in_seat(seat, players).best_pick()
     expect pick.strength == evictor
   }
 }
 
 test "it passes over a wren whose hole a later pick would take" {
-  outlook = last_turn(stand_in(6, [hole(:ash, 4)]), [41, 40, 5])
+  outlook = spring_outlook(stand_in(6, [hole(:ash, 4)]), [41, 40, 5])
   expect outlook.best_pick().strength == 5
   expect Outlook { ..outlook, later_picks: 1 }.best_pick().strength == 41
 }
 
 test "it passes over a wren whose hole next year's birds would take" {
-  outlook = last_turn(stand_in(5, [hole(:ash, 4)]), [41, 5])
+  outlook = spring_outlook(stand_in(5, [hole(:ash, 4)]), [41, 5])
   expect outlook.best_pick().strength == 5
   expect Outlook { ..outlook, undealt: [card(40)] }.best_pick().strength == 41
 }
@@ -108,7 +113,7 @@ test "its pick allows for a plate that keeps a hole too narrow for an owl" {
   var trees = stand_in(1, [hole(:oak, 6), hole(:ash, 2)])
   _ = trees.admit(card(40), 1)
   trees.fit_plate(0)
-  expect last_pick(trees, [55, 5]).strength == 5
+  expect pick_from(trees, [55, 5]).strength == 5
 }
 
 test "in any seat, it plates the hole that a rival's starling is waiting for" {
@@ -118,29 +123,29 @@ test "in any seat, it plates the hole that a rival's starling is waiting for" {
   _ = trees.admit(card(5), seat)
   _ = trees.admit(card(20), seat, :ash)
   _ = trees.admit(card(40), (seat + 1) % players)
-  expect last_turn(trees, [1]).in_seat(seat, players).best_fitting(1) == :plate(1)
+  expect autumn_outlook(trees).in_seat(seat, players).best_fitting(1) == :plate(1)
 }
 
 test "it plates for a gain that only comes two years on" {
   var trees = stand_in(1, [hole(:ash, 5)])
   _ = trees.admit(card(40), 0)
-  expect last_turn(trees, [1]).best_fitting(1) == :plate(0)
+  expect autumn_outlook(trees).best_fitting(1) == :plate(0)
 }
 
 test "it doesn't plate a hole that its own owl is waiting for, or one that nobody will widen" {
   var trees = stand_in(1, [hole(:oak, 6), hole(:elm, 2)])
   for strength in [55, 20, 5] { _ = trees.admit(card(strength), 0) }
-  expect last_turn(trees, [1]).best_fitting(5) == :pass
+  expect autumn_outlook(trees).best_fitting(5) == :pass
 }
 
 test "it saves a plate that would gain little, unless it has one for every autumn that's left" {
   // The starling raises 2 in the fir, and only the last summer is at stake.
   var trees = stand_in(4, [hole(:fir, 5)])
   _ = trees.admit(card(40), 0)
-  expect last_turn(trees, [1]).best_fitting(1) == :pass
-  expect last_turn(trees, [1]).best_fitting(2) == :plate(0)
+  expect autumn_outlook(trees).best_fitting(1) == :pass
+  expect autumn_outlook(trees).best_fitting(2) == :plate(0)
   _ = trees.pass_year()
-  expect last_turn(trees, [1]).best_fitting(1) == :plate(0)
+  expect autumn_outlook(trees).best_fitting(1) == :plate(0)
 }
 
 test "it saves plates by the autumns that this game has left" {
@@ -152,7 +157,7 @@ test "it saves plates by the autumns that this game has left" {
   _ = trees.admit(card(40), 0)
   _ = trees.pass_year()
   for plates in 1..=5 {
-    fitting = last_turn(trees, [1], springs).best_fitting(plates)
+    fitting = autumn_outlook(trees, springs).best_fitting(plates)
     expect fitting == if plates >= springs - spring { Fitting.plate(0) } else { Fitting.pass }
   }
 }
@@ -163,14 +168,14 @@ test "it doesn't plate for a gain that would come after the end" {
   for (autumns_left, fitting) in [(2, Fitting.plate(0)), (1, Fitting.pass)] {
     var trees = stand_in(springs - autumns_left, [hole(:ash, 5)])
     _ = trees.admit(card(40), 0)
-    expect last_turn(trees, [1], springs).best_fitting(5) == fitting
+    expect autumn_outlook(trees, springs).best_fitting(5) == fitting
   }
 }
 
 test "it plates against birds that haven't been dealt yet" {
   var trees = stand_in(4, [])
   _ = trees.admit(card(20), 0, :ash)
-  outlook = last_turn(trees, [1])
+  outlook = autumn_outlook(trees)
   expect outlook.best_fitting(1) == :pass
   expect Outlook { ..outlook, undealt: [card(40)] }.best_fitting(1) == :plate(0)
 }
