@@ -276,7 +276,7 @@ test "in the usual game, the computers plate these holes and reach these scores"
   })
 }
 
-test "README.md's example runs as shown" with scenarios {
+test "with no plates, a computer's owl sets off this chain" with scenarios {
   shown = """
     Blue drafts owl 54.
       1. Blue's owl 54 takes elm1 from Red's starling 46.
@@ -286,5 +286,32 @@ test "README.md's example runs as shown" with scenarios {
     """
   with_tool(() => {
     expect run_command("--humans 0 --seed 5 --plates 0").stdout.contains(shown)
+  })
+}
+
+const readme: [u8] = embed "../README.md"
+
+// The example is README.md's fenced blocks, where `> ` marks a typed line and `...` a gap.
+test "README.md's example runs as shown" with scenarios {
+  text = readme.utf8_lossy()
+  expect text.contains("run `tmp/main --seed 42`")
+
+  var typed = "", shown = "", is_fenced = false
+  for line in text.lines() {
+    if line.starts_with("```") {
+      is_fenced = not is_fenced
+    } else if is_fenced and line.strip_prefix("> ") is some(answer) {
+      typed.add("{answer}\n")
+    } else if is_fenced {
+      shown.add("{line}\n")
+    }
+  }
+
+  expect not typed.is_empty()
+  with_tool(() => {
+    var rest = run_command("--seed 42", input: typed).stdout
+    for excerpt in shown.split_text("...\n") {
+      rest = copy (rest.cut_text(excerpt).1 else panic("the game doesn't go on with:\n{excerpt}"))
+    }
   })
 }
