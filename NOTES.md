@@ -20,42 +20,36 @@ None.
 ## Other rules
 The numbers for each species and tree are in src/birds.stet, and `rules` prints them.
 
-- Each card has its own strength, so every quarrel has a winner.
-- A bird prefers the hole where it raises more fledglings, and of two that are as good, the older. Players choose birds, and birds choose holes.
-- A bird that finds no hole waits, raises nothing, and moves in as soon as it can get one.
-- If the highest scores are tied, the win is shared.
-- The moves at the start of a spring are told from the strongest bird down, so each chain is in order, but several may be interleaved.
+- The moves at the start of a spring may belong to several chains. Each is told in order, but they may be interleaved.
 - The deck has 60 cards. Each spring's flock has two for each player and two more, and those that aren't drafted never return.
-- Players pick from the lowest score to the highest, and then back again. Ties are drawn by lot. Nobody may pass a pick.
+- Ties in the order of picks are drawn by lot. Nobody may pass a pick.
 - A game starts with two holes for each player and two more. Their widths are fixed, and the seed decides their trees, but for an 8 cm hole in the Old Oak.
 - The board's "Made" column gives the order of all the holes, from the oldest, since that's how a bird chooses between two that are as good.
 - A tree has room for any number of holes. A woodpecker drills just once, as it arrives, and a stronger one that's waiting may take the hole. Then the newcomer waits, and the story says so.
 - A player's birds evict each other like anyone else's.
 - A bird's time runs while it waits. One that widens its hole beyond its own range has to move.
-- A bird moves to a better hole as soon as it can get one, even if nobody has put it out.
-- On the last pick, a shared win is as good with any number of others, and second place is no better than last. Of the picks that finish best, a computer or `hint` takes the one with the best lead over the average rival. A tie goes to the strongest bird, and then to the first of oak, ash, elm and fir.
+- On the last pick, a shared win is as good with any number of others, and second place is no better than last. Each tree that a woodpecker could drill counts as a pick. Of the picks that finish best, a computer or `hint` takes the one with the best lead over the average rival. A tie goes to the strongest bird, and then to the first of oak, ash, elm and fir.
 - People take the first seats, in the order Red, Blue, Green, Gold.
-- The same seed, options, picks and plates give the same game. A seed deals the same starting holes and flocks, whatever is picked or plated. The seed is on the first line.
+- The same seed, options, picks and plates give the same game. The seed is on the first line.
 - Commands ignore case, a blank line is `look`, and a pick may be written `draft 55` or `owl 55`.
-- A typed line has no longest length. It's held whole, in up to about 24 times its size, which is what a huge line of one-letter words takes.
+- A typed line has no longest length. It's held whole, and a huge line of one-letter words takes about 24 times its size.
 - `quit` or the end of the input stops the game with no winner, and exits with 0. A bad option exits with 2, and input that can't be read with 1. Nothing is saved.
 - A closed pipe stops the game with 141. If the output can't be written for another reason, such as a full disk, the game goes on, and says so and exits with 101 when it ends.
 
 ### The length of a game
-- A game lasts 6 springs, or 3 to 10 by `--springs`, but at most 7 for three players and 6 for four, since no card is dealt twice and there are no others. Any other length is a bad option, and the error names `--springs`.
+- A length that README.md doesn't allow is a bad option, and the error names `--springs`.
 - The headings and `rules` give the game's own length. It changes neither the number of plates nor how long a bird stays.
 - On the board, a bird that stays through the last summer is there until "the end", and any other gives its last summer. Holes show growth in every year but the last.
-- Computers and `hint` look ahead to the end of this game and no further, and count the autumns that it has left.
+- Computers and `hint` look no further than the end of this game, and count the autumns that it has left.
 
 ### Plates
-- Each player has 2 for the whole game, or 0 to 5 by `--plates`. Unused ones score nothing. Birds fit, choose and fight over a plated hole like any other.
-- Autumn comes between summer and winter, in every year but the last. Players get one turn each, from the highest score down, with ties in seat order. A turn plates one hole or passes.
-- The hole must have no plate, and its tenant must be that player's, even one that's about to leave or that widens nothing. A player with no plate or no such hole is skipped, and if everyone is, autumn isn't announced.
-- A person types `ash2`, `plate ash2` or `pass`. With `try` first, they see the winter and next spring's opening chain if no more plates were fitted, and nothing of the next flock.
+- Unused plates score nothing. Birds fit, choose and fight over a plated hole like any other.
+- A player may plate their bird's hole even if the bird is about to leave, or widens nothing. If nobody has a turn in an autumn, it isn't announced.
+- `ash2` may be written `plate ash2`. A `try` in autumn shows the winter and next spring's opening chain if no more plates were fitted, and nothing of the next flock.
 - A refusal is the first that applies, with or without `try`: it isn't a command, there's no such hole, the hole has a plate, or the player has no bird in it.
 - A `try` that can't be read, such as `try ash`, gets the same "That isn't a command." as any other such line, with no `try` in its advice.
 - A hole's name is a tree and digits, spelled as on the board. So there's no hole `ash0` or `ash02`, and `yew1`, `ash 2` and `plate pass` aren't commands.
 - In spring, a line that would plate a hole, or try to, gets "Plates are fitted in autumn.", whether or not there's such a hole or a plate. `pass` and `try pass` aren't commands then, and nor is a pick in autumn.
 - A plated hole's bar ends in `|` and shows no growth. A person's board has "Plates left" while anyone has one. Winter says that a plate keeps a hole's width only where its tenant would have widened it.
-- Computers plate by looking ahead to the end of the game, and save a plate unless it gains more than 3 fledglings on the average rival. One with a plate for every autumn that's left fits it for any gain. In games for two, one beats a copy of itself that always passes at least 60 times in 100. Their picks allow for the plates already fitted.
+- Computers save a plate unless it gains more than 3 fledglings on the average rival. One with a plate for every autumn that's left fits it for any gain. Their picks allow for the plates already fitted.
 - With `--plates 0`, there's no autumn, though `rules` and `help` still tell of it.
